@@ -1,0 +1,27 @@
+# Notes
+
+## Open questions about the spec
+
+- **Does every cut leave two pieces?** An offcut that's 1 mm too long has to be trimmed, and the
+  blade turns that millimeter to dust. So either side of a cut may be given as 0, and then it makes
+  no piece. The blade's width is then what the blade took, and the three numbers still add up.
+- **Is a whole sheet an offcut?** We say no. If no offcut will do, the remake is refused, and
+  somebody decides which new sheet to open.
+- **Does marking a defect start the remakes?** We say no, since the inspector may have more patches
+  to mark. Each remake is asked for.
+- **Does thickness count?** The spec names only finish and grain. We match thickness too.
+- **Can a mistake be taken back?** The spec doesn't say, so a sheet, a cut, a panel and a defect
+  are final once they're recorded.
+
+## Rules that must always hold
+
+1. No wood appears or vanishes: the two pieces and the blade's width add up exactly to the
+   dimension that was cut.
+2. Every piece is shown where it really lay in its sheet, and no piece is cut up twice.
+3. A piece is condemned if its own rectangle overlaps a defect, and only then. The inspector is told
+   every panel and cabinet that this affects.
+4. A replacement is never taken from a piece that's been cut up, reserved, used as a panel or thrown
+   away, even if two people ask at once.
+5. A replacement is sound, has the panel's finish and thickness, and is large enough with its grain
+   running the same way.
+6. No larger offcut is taken while a smaller one would do.

@@ -1,0 +1,6 @@
+// What the routes' inputs have in common.
+import unicode
+
+pub type Name = Text
+  where it.char_count() <= 100 and not unicode.trim(it).is_empty(),
+    "must be 1 to 100 characters, and not blank"

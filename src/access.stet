@@ -59,3 +59,13 @@ pub Sheets is row_ids.Table {
 }
 
 pub fn sheets() -> sql.Writable<Sheets, sql.Everyone> { Sheets.rows() }
+
+pub type Pieces {}
+Pieces is tables.Shared { name = "piece" }
+
+pub Pieces is row_ids.Table {
+  Key = Int
+  fn column() -> row_ids.Column { Pieces.whole().ids_in("id") }
+}
+
+pub fn pieces() -> sql.Writable<Pieces, sql.Everyone> { Pieces.rows() }

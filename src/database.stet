@@ -36,5 +36,25 @@ pub Migrations is db.Schema {
           width numeric(9, 3) not null check (width > 0))
         """,
     ),
+    db.step(
+      "create_piece",
+      """
+        create table piece (
+          id bigserial primary key,
+          sheet_id bigint not null references sheet,
+          parent_id bigint check (parent_id < id),
+          status text not null
+            check (status in ('shelved', 'reserved', 'fitted', 'cut_up', 'discarded')),
+          x numeric(9, 3) not null check (x >= 0),
+          y numeric(9, 3) not null check (y >= 0),
+          length numeric(9, 3) not null check (length > 0),
+          width numeric(9, 3) not null check (width > 0),
+          unique (sheet_id, id),
+          foreign key (sheet_id, parent_id) references piece (sheet_id, id));
+        create unique index one_whole_piece on piece (sheet_id) where parent_id is null;
+        create index piece_by_parent on piece (parent_id);
+        create index piece_by_status on piece (status, id)
+        """,
+    ),
   ]
 }

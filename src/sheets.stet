@@ -2,25 +2,42 @@
 import error
 import json { Json }
 import sql { Row }
-import server/db { Tx }
+import server/db { Page, Tx }
 import server/http { Created, SignedIn }
 import server/row_ids { Id }
 import server/verbs { Verbs }
-import ./access { Sheets }
-import ./api { Name }
-import ./geometry { Extent }
+import ./access { Pieces, Sheets }
+import ./api { Name, Paging }
+import ./geometry { Extent, Rect }
+import ./pieces
 import ./wood { Grain }
 
-pub fn add_routes(edit router: http.Router<Text>) { router.change("POST /sheets", add_sheet) }
+pub fn add_routes(edit router: http.Router<Text>) {
+  router.change("POST /sheets", add_sheet)
+  router.query("GET /sheets", list_sheets)
+  router.query("GET /sheets/:id", show_sheet)
+}
 
 pub data Sheet is Json, Row {
   id: Id<Sheets>,
+  piece_id: Id<Pieces>,  // the whole sheet, which is the piece to cut first
   label: Text,
   finish: Text,
   thickness: Extent,
   grain: Grain,
   length: Extent,
   width: Extent,
+}
+
+fn rows() -> sql.Rows<Sheet> {
+  """
+    select sheet.*, piece.id as piece_id
+    from {access.sheets()} join {access.pieces()} on sheet_id = sheet.id and parent_id is null
+    """
+}
+
+pub fn get(edit tx: Tx, id: Id<Sheets>) -> Sheet {
+  tx.find<Sheet>(rows(), id) else fail error.not_found("There's no such sheet.")
 }
 
 data NewSheet is Json {
@@ -34,12 +51,19 @@ data NewSheet is Json {
 
 fn add_sheet(_: SignedIn<Text>, edit tx: Tx, new: NewSheet) -> Created<Sheet> {
   finish = wood.finish_key(new.finish)
-  sheet = tx.execute_one<Sheet>("""
+  id = tx.execute_one<Id<Sheets>>("""
     insert into {access.sheets()} (label, finish, thickness, grain, length, width)
     values ({new.label}, {finish}, {new.thickness}, {new.grain}, {new.length}, {new.width})
-    on conflict (label) do nothing returning *
+    on conflict (label) do nothing returning id
     """)
     else fail error.conflict("Another sheet has that label.", code: "label_taken")
 
-  Created(sheet)
+  _ = pieces.add(edit tx, id, none, Rect { x: 0, y: 0, length: new.length, width: new.width })
+  Created(get(edit tx, id))
 }
+
+fn list_sheets(_: SignedIn<Text>, edit tx: Tx, paging: Paging) -> Page<Sheet> {
+  tx.page<Sheet>(rows(), "id", paging.page())
+}
+
+fn show_sheet(_: SignedIn<Text>, edit tx: Tx, id: Id<Sheets>) -> Sheet { get(edit tx, id) }

@@ -1,7 +1,7 @@
 import keys { KeyChecks }
 import server/scenarios
 import ./main { with_server }
-import ./shop { new_sheet, refusal }
+import ./shop { admin, new_sheet, refusal }
 
 with scenarios
 with Keys, KeyChecks = shop.test_keys()
@@ -13,6 +13,8 @@ test "a sheet is recorded once under its label" {
     expect sheet.text_at("finish") == "black melamine"
     expect sheet.json_at("thickness") == "19.050"
     expect refusal(new_sheet("A")) == "409 label_taken"
+    expect admin().get("/sheets/{sheet.int_at("id")}").body == sheet.body
+    expect admin().get("/sheets").int_at("items.size") == 1
   })
 }
 

@@ -41,3 +41,12 @@ pub fn new_sheet(
       """,
   )
 }
+
+// The rectangle at `path` in a reply, as in "600x400 at 0,403.175".
+pub fn place(reply: Reply, path: Str = "rect") -> Text {
+  mm = ["length", "width", "x", "y"].map(name => {
+    reply.json_at("{path}.{name}").without_trailing_zeros()
+  })
+
+  "{mm[0]}x{mm[1]} at {mm[2]},{mm[3]}"
+}

@@ -1,0 +1,50 @@
+// Finding and saving pieces.
+import error
+import sql
+import server/db { Page, Tx }
+import server/http { SignedIn }
+import server/row
+import server/row_ids { Id }
+import server/verbs { Verbs }
+import ./access { Pieces, Sheets }
+import ./api { Paging }
+import ./geometry { Rect }
+import ./piece { Piece, Status }
+
+pub fn add_routes(edit router: http.Router<Text>) {
+  router.query("GET /pieces", list_pieces)
+  router.query("GET /pieces/:id", show_piece)
+}
+
+// Every piece, with its sheet's wood.
+pub fn rows() -> sql.Rows<Piece> {
+  """
+    select piece.id, sheet_id, parent_id, status, x, y, piece.length, piece.width,
+      finish, thickness, grain
+    from {access.pieces()} join {access.sheets()} on sheet.id = piece.sheet_id
+    """
+}
+
+pub fn get(edit tx: Tx, id: Id<Pieces>) -> Piece {
+  tx.find<Piece>(rows(), id) else fail error.not_found("There's no such piece.")
+}
+
+// Puts a new piece on the shelf.
+pub fn add(edit tx: Tx, sheet_id: Id<Sheets>, parent_id: Id<Pieces>?, rect: Rect) -> Id<Pieces> {
+  row.required(tx.execute_one<Id<Pieces>>("""
+    insert into {access.pieces()} (sheet_id, parent_id, status, x, y, length, width)
+    values ({sheet_id}, {parent_id}, 'shelved', {rect.x}, {rect.y}, {rect.length}, {rect.width})
+    returning id
+    """))
+}
+
+data Filter is http.Query { sheet_id: Id<Sheets>? = none, status: Status? = none }
+
+fn list_pieces(_: SignedIn<Text>, edit tx: Tx, filter: Filter, paging: Paging) -> Page<Piece> {
+  var wanted = rows()
+  if filter.sheet_id is some(sheet_id) { wanted = wanted.where("sheet_id = {sheet_id}") }
+  if filter.status is some(status) { wanted = wanted.where("status = {status}") }
+  tx.page<Piece>(wanted, "id", paging.page())
+}
+
+fn show_piece(_: SignedIn<Text>, edit tx: Tx, id: Id<Pieces>) -> Piece { get(edit tx, id) }

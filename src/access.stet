@@ -4,7 +4,7 @@ import json { Json }
 import keys
 import sql { Row }
 import server/auth
-import server/http { Staff }
+import server/http { SignedIn, Staff }
 import server/row_ids
 import server/tables
 
@@ -34,6 +34,10 @@ pub fn sign_in(request: http.SignInRequest, admin_token: keys.Key) -> auth.SignI
     owner = Accounts.whole().find_by_token<TokenOwner>("token_hash", hash) else return :unknown
     :found("{owner.id}", Int(owner.role))
   })
+}
+
+pub fn account_id(caller: SignedIn<Text>) -> Int {
+  caller.id.to_int() else panic("sign_in names each caller by their account's id")
 }
 
 // ## Tables
@@ -69,3 +73,8 @@ pub Pieces is row_ids.Table {
 }
 
 pub fn pieces() -> sql.Writable<Pieces, sql.Everyone> { Pieces.rows() }
+
+pub type Cuts {}
+Cuts is tables.Shared { name = "cut" }
+
+pub fn cuts() -> sql.Writable<Cuts, sql.Everyone> { Cuts.rows() }

@@ -1,5 +1,6 @@
 // The tables, and the rules that the database keeps whichever route or program writes to it.
 import server/db
+import server/db_rules
 import server/idempotency_sql
 
 pub type Migrations {}
@@ -55,6 +56,57 @@ pub Migrations is db.Schema {
         create index piece_by_parent on piece (parent_id);
         create index piece_by_status on piece (status, id)
         """,
+    ),
+    db.step(
+      "create_cut",
+      """
+        create table cut (
+          piece_id bigint primary key references piece,
+          dimension text not null check (dimension in ('length', 'width')),
+          first numeric(9, 3) not null check (first >= 0),
+          kerf numeric(9, 3) not null check (kerf > 0),
+          second numeric(9, 3) not null check (second >= 0),
+          cut_by bigint not null references account,
+          cut_at timestamptz not null default now())
+        """,
+    ),
+    db_rules.on_insert(
+      "cut_adds_up",
+      "cut",
+      """
+        new.first + new.kerf + new.second = (
+          select case new.dimension when 'length' then length else width end
+          from piece where id = new.piece_id)
+        """,
+    ),
+    db_rules.on_update("cut_is_final", "cut", "false"),
+    db_rules.on_insert(
+      "child_is_a_side_of_its_cut",
+      "piece",
+      """
+        new.parent_id is null or exists (
+          select 1 from piece p join cut c on c.piece_id = p.id
+          where p.id = new.parent_id and case c.dimension
+            when 'length' then (new.y, new.width) = (p.y, p.width)
+              and (new.x, new.length) in ((p.x, c.first), (p.x + c.first + c.kerf, c.second))
+            else (new.x, new.length) = (p.x, p.length)
+              and (new.y, new.width) in ((p.y, c.first), (p.y + c.first + c.kerf, c.second))
+            end)
+        """,
+    ),
+    db_rules.on_update(
+      "piece_never_moves",
+      "piece",
+      """
+        (new.sheet_id, new.x, new.y, new.length, new.width)
+            = (old.sheet_id, old.x, old.y, old.length, old.width)
+          and new.parent_id is not distinct from old.parent_id
+        """,
+    ),
+    db_rules.always(
+      "cut_up_piece_has_cut",
+      "piece",
+      "(status = 'cut_up') = exists (select 1 from cut where piece_id = piece.id)",
     ),
   ]
 }

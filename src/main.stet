@@ -12,12 +12,14 @@ import ./access { Role }
 import ./accounts
 import ./database
 import ./pieces
+import ./cuts
 import ./sheets
 
 fn add_routes(edit router: http.Router<Text>) {
   accounts.add_routes(edit router)
   sheets.add_routes(edit router)
   pieces.add_routes(edit router)
+  cuts.add_routes(edit router)
   router.health("/healthz", () => true)
 }
 

@@ -38,6 +38,21 @@ pub fn add(edit tx: Tx, sheet_id: Id<Sheets>, parent_id: Id<Pieces>?, rect: Rect
     """))
 }
 
+pub fn set_status(edit tx: Tx, id: Id<Pieces>, status: Status) {
+  tx.must_change("update {access.pieces()} set status = {status} where id = {id}")
+}
+
+// Refuses a piece that isn't free for anyone to take.
+pub fn check_shelved(piece: Piece) {
+  fail match piece.status {
+    :shelved => return
+    :reserved => error.conflict("That piece is reserved for a remake.", code: "reserved")
+    :fitted => error.conflict("That piece is a cabinet's panel.", code: "fitted")
+    :cut_up => error.conflict("That piece has already been cut up.", code: "cut_up")
+    :discarded => error.conflict("That piece has been thrown away.", code: "discarded")
+  }
+}
+
 data Filter is http.Query { sheet_id: Id<Sheets>? = none, status: Status? = none }
 
 fn list_pieces(_: SignedIn<Text>, edit tx: Tx, filter: Filter, paging: Paging) -> Page<Piece> {

@@ -1,0 +1,52 @@
+// Operators record each cut, which uses up one piece and makes its children.
+import error
+import json { Json }
+import server/db { Tx }
+import server/http { Created, SignedIn }
+import server/row_ids { Id }
+import server/verbs { Verbs }
+import ./access { Pieces }
+import ./geometry { Cut, Rect, Sides }
+import ./piece { Piece }
+import ./pieces
+
+pub fn add_routes(edit router: http.Router<Text>) {
+  router.change("POST /pieces/:id/cut", record_cut)
+}
+
+data Children { first: Piece?, second: Piece? }
+Children is Json { writes_null = true }
+
+fn record_cut(caller: SignedIn<Text>, edit tx: Tx, id: Id<Pieces>, cut: Cut) -> Created<Children> {
+  parent = pieces.get(edit tx, id)
+  pieces.check_shelved(parent)
+  sides = split(parent.rect, cut)
+
+  pieces.set_status(edit tx, id, :cut_up)
+  tx.execute("""
+    insert into {access.cuts()} (piece_id, dimension, first, kerf, second, cut_by)
+    values ({id}, {cut.dimension}, {cut.first}, {cut.kerf}, {cut.second}, {access.account_id(caller)})
+    """)
+  first = add_child(edit tx, parent, sides.first)
+  second = add_child(edit tx, parent, sides.second)
+  Created(Children { first, second })
+}
+
+fn split(rect: Rect, cut: Cut) -> Sides {
+  rect.split(cut) catch why {
+    total = cut.first + cut.kerf + cut.second
+    fail match why {
+      :does_not_add_up => error.new(
+        422,
+        "The two sides and the blade come to {total} mm, but the piece's {cut.dimension} is {rect.extent(cut.dimension)} mm.",
+        code: "does_not_add_up",
+      )
+      :leaves_nothing => error.new(422, "A cut has to leave a piece.", code: "leaves_nothing")
+    }
+  }
+}
+
+fn add_child(edit tx: Tx, parent: Piece, side: Rect?) -> Piece? {
+  id = pieces.add(edit tx, parent.sheet_id, parent.id, try side)
+  pieces.get(edit tx, id)
+}

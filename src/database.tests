@@ -1,0 +1,43 @@
+import keys { KeyChecks }
+import sql
+import server/scenarios
+import server/test_db
+import ./main { with_server }
+import ./shop { new_sheet, saw }
+
+with scenarios
+with Keys, KeyChecks = shop.test_keys()
+
+// Sends a statement as another program might, and expects this rule to be what refuses it.
+fn expect_refused(rule: Str, statement: Sql) {
+  with db.Pool = db.new_pool(), db.Db = test_db.of_scene() {
+    db.transaction(tx => tx.execute(db.unchecked(statement))) catch e {
+      expect "{e.detail()}".contains(rule)
+      return
+    }
+  }
+
+  panic("the database allowed it")
+}
+
+test "the database refuses a family tree that no saw could make" {
+  with_server(() => {
+    _ = saw(new_sheet("A").int_at("piece_id"), "width", "400", "3", "817")
+    expect_refused(
+      "cut_adds_up",
+      """
+        with used as (update piece set status = 'cut_up' where id = 2)
+        insert into cut values (2, 'width', 200, 3, 200, 1)
+        """,
+    )
+    expect_refused("cut_is_final", "update cut set kerf = 2")
+    expect_refused(
+      "child_is_a_side_of_its_cut",
+      """
+        insert into piece values (9, 1, 1, 'shelved', 0, 400, 2440, 817)
+        """,
+    )
+    expect_refused("piece_never_moves", "update piece set y = 400 where id = 3")
+    expect_refused("cut_up_piece_has_cut", "update piece set status = 'shelved' where id = 1")
+  })
+}

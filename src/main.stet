@@ -13,6 +13,7 @@ import ./accounts
 import ./database
 import ./pieces
 import ./cuts
+import ./ancestry
 import ./sheets
 
 fn add_routes(edit router: http.Router<Text>) {
@@ -20,6 +21,7 @@ fn add_routes(edit router: http.Router<Text>) {
   sheets.add_routes(edit router)
   pieces.add_routes(edit router)
   cuts.add_routes(edit router)
+  ancestry.add_routes(edit router)
   router.health("/healthz", () => true)
 }
 

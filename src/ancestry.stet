@@ -1,0 +1,41 @@
+// Follows a piece back to its sheet.
+import json { Json }
+import sql { Row }
+import server/db { Tx }
+import server/http { SignedIn }
+import server/row_ids { Id }
+import server/verbs { Verbs }
+import ./access { Pieces }
+import ./geometry { Cut, Rect }
+import ./piece { Piece }
+import ./pieces
+import ./sheets { Sheet }
+
+pub fn add_routes(edit router: http.Router<Text>) {
+  router.query("GET /pieces/:id/ancestry", show_ancestry)
+}
+
+// A piece that was cut up, and how.
+data Ancestor is Json, Row { id: Id<Pieces>, rect: Rect, cut: Cut, cut_by: Int, cut_at: Moment }
+
+// `ancestors` begins with the whole sheet, and ends with the piece's parent.
+data Ancestry is Json { sheet: Sheet, ancestors: List<Ancestor>, piece: Piece }
+
+fn show_ancestry(_: SignedIn<Text>, edit tx: Tx, id: Id<Pieces>) -> Ancestry {
+  piece = pieces.get(edit tx, id)
+
+  // A parent's id is always lower than its child's, so ids put the line in order.
+  ancestors = tx.all<Ancestor>("""
+    with recursive line (id) as (
+      select parent_id from {access.pieces()} where id = {id}
+      union all
+      select piece.parent_id from {access.pieces()} join line on line.id = piece.id)
+    select piece.id, x, y, length, width, dimension, first, kerf, second, cut_by, cut_at
+    from line
+      join {access.pieces()} on piece.id = line.id
+      join {access.cuts()} on cut.piece_id = line.id
+    order by piece.id
+    """)
+
+  Ancestry { sheet: sheets.get(edit tx, piece.sheet_id), ancestors, piece }
+}

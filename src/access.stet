@@ -78,3 +78,23 @@ pub type Cuts {}
 Cuts is tables.Shared { name = "cut" }
 
 pub fn cuts() -> sql.Writable<Cuts, sql.Everyone> { Cuts.rows() }
+
+pub type Cabinets {}
+Cabinets is tables.Shared { name = "cabinet" }
+
+pub Cabinets is row_ids.Table {
+  Key = Int
+  fn column() -> row_ids.Column { Cabinets.whole().ids_in("id") }
+}
+
+pub fn cabinets() -> sql.Writable<Cabinets, sql.Everyone> { Cabinets.rows() }
+
+pub type Panels {}
+Panels is tables.Shared { name = "panel" }
+
+pub Panels is row_ids.Table {
+  Key = Int
+  fn column() -> row_ids.Column { Panels.whole().ids_in("id") }
+}
+
+pub fn panels() -> sql.Writable<Panels, sql.Everyone> { Panels.rows() }

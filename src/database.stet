@@ -108,5 +108,22 @@ pub Migrations is db.Schema {
       "piece",
       "(status = 'cut_up') = exists (select 1 from cut where piece_id = piece.id)",
     ),
+    db.step(
+      "create_cabinet",
+      """
+        create table cabinet (id bigserial primary key, name text not null unique);
+        create table panel (
+          id bigserial primary key,
+          cabinet_id bigint not null references cabinet,
+          name text not null,
+          piece_id bigint not null unique references piece,
+          unique (cabinet_id, name))
+        """,
+    ),
+    db_rules.always(
+      "fitted_piece_has_panel",
+      "piece",
+      "(status = 'fitted') = exists (select 1 from panel where piece_id = piece.id)",
+    ),
   ]
 }

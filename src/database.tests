@@ -39,5 +39,6 @@ test "the database refuses a family tree that no saw could make" {
     )
     expect_refused("piece_never_moves", "update piece set y = 400 where id = 3")
     expect_refused("cut_up_piece_has_cut", "update piece set status = 'shelved' where id = 1")
+    expect_refused("fitted_piece_has_panel", "update piece set status = 'fitted' where id = 2")
   })
 }

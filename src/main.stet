@@ -14,6 +14,7 @@ import ./database
 import ./pieces
 import ./cuts
 import ./ancestry
+import ./cabinets
 import ./sheets
 
 fn add_routes(edit router: http.Router<Text>) {
@@ -22,6 +23,7 @@ fn add_routes(edit router: http.Router<Text>) {
   pieces.add_routes(edit router)
   cuts.add_routes(edit router)
   ancestry.add_routes(edit router)
+  cabinets.add_routes(edit router)
   router.health("/healthz", () => true)
 }
 

@@ -61,3 +61,12 @@ pub fn saw(piece_id: Int, dimension: Str, first: Str, kerf: Str, second: Str) ->
 }
 
 pub fn status_of(piece_id: Int) -> Text { admin().get("/pieces/{piece_id}").text_at("status") }
+
+pub fn new_cabinet(name: Str) -> Int {
+  admin().post("/cabinets", json.object().put("name", name).finish()).int_at("id")
+}
+
+pub fn new_panel(cabinet_id: Int, name: Str, piece_id: Int) -> Reply {
+  body = json.object().put("name", name).put("piece_id", piece_id).finish()
+  admin().post("/cabinets/{cabinet_id}/panels", body)
+}

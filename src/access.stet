@@ -7,6 +7,7 @@ import server/auth
 import server/http { SignedIn, Staff }
 import server/row_ids
 import server/tables
+import server/verbs
 
 // ## Callers
 
@@ -14,6 +15,10 @@ import server/tables
 pub type Role = operator | inspector | manager
 pub Role is Json
 pub Role is Row
+
+// An inspector or a manager.
+pub type Inspector = verbs.HasRole<Text, 1>
+expect Int(Role.inspector) == 1
 
 // The first migration adds this account, which is a manager.
 const admin_id: Str = "1"
@@ -98,3 +103,13 @@ pub Panels is row_ids.Table {
 }
 
 pub fn panels() -> sql.Writable<Panels, sql.Everyone> { Panels.rows() }
+
+pub type Defects {}
+Defects is tables.Shared { name = "defect" }
+
+pub Defects is row_ids.Table {
+  Key = Int
+  fn column() -> row_ids.Column { Defects.whole().ids_in("id") }
+}
+
+pub fn defects() -> sql.Writable<Defects, sql.Everyone> { Defects.rows() }

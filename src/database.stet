@@ -125,5 +125,21 @@ pub Migrations is db.Schema {
       "piece",
       "(status = 'fitted') = exists (select 1 from panel where piece_id = piece.id)",
     ),
+    db.step(
+      "create_defect",
+      """
+        create table defect (
+          id bigserial primary key,
+          sheet_id bigint not null references sheet,
+          x numeric(9, 3) not null check (x >= 0),
+          y numeric(9, 3) not null check (y >= 0),
+          length numeric(9, 3) not null check (length > 0),
+          width numeric(9, 3) not null check (width > 0),
+          note text not null,
+          marked_by bigint not null references account,
+          marked_at timestamptz not null default now());
+        create index defect_by_sheet on defect (sheet_id, id)
+        """,
+    ),
   ]
 }

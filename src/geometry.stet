@@ -18,6 +18,8 @@ pub data Rect { x: Distance, y: Distance, length: Extent, width: Extent }
 pub Rect is Json
 pub Rect is Row
 
+pub fn whole(length: Extent, width: Extent) -> Rect { Rect { x: 0, y: 0, length, width } }
+
 // A spot is the square, 0.001 mm on a side, whose near corner is at (x, y). Claims speak of spots
 // so that they don't just repeat the comparisons in the code.
 pub spec fn Rect.has_spot(self, x: Mm, y: Mm) -> Bool {

@@ -15,6 +15,7 @@ import ./pieces
 import ./cuts
 import ./ancestry
 import ./cabinets
+import ./defects
 import ./sheets
 
 fn add_routes(edit router: http.Router<Text>) {
@@ -24,6 +25,7 @@ fn add_routes(edit router: http.Router<Text>) {
   cuts.add_routes(edit router)
   ancestry.add_routes(edit router)
   cabinets.add_routes(edit router)
+  defects.add_routes(edit router)
   router.health("/healthz", () => true)
 }
 

@@ -3,7 +3,7 @@ import json { Json }
 import sql { Row }
 import server/row_ids { Id }
 import ./access { Pieces, Sheets }
-import ./geometry { Rect }
+import ./geometry { Mm, Rect }
 import ./wood { Wood }
 
 // A reserved piece is held for a remake, and a fitted one is a cabinet's panel.
@@ -23,3 +23,18 @@ pub data Piece {
 pub Piece is Json { writes_null = true }
 pub Piece is Row
 pub Piece is row_ids.Searchable { skip wood }  // That's from the row of sheet_id.
+
+// Whether some of this piece's own wood is in the patch. What its ancestors held doesn't count.
+pub spec fn Piece.has_wood_in(self, patch: Rect) -> Bool {
+  any x: Mm, y: Mm { @rect.has_spot(x, y) and patch.has_spot(x, y) }
+}
+
+// Which of one sheet's pieces a bad patch on that sheet condemns.
+pub fn under(pieces: [Piece], patch: Rect) -> List<Piece> {
+  claim every piece in result { pieces.has(piece) and piece.has_wood_in(patch) }
+  claim every piece in pieces {
+    if piece.has_wood_in(patch) { result.has(piece) }
+  }
+
+  pieces.filter(piece => piece.rect.overlaps(patch))
+}

@@ -58,7 +58,7 @@ fn add_sheet(_: SignedIn<Text>, edit tx: Tx, new: NewSheet) -> Created<Sheet> {
     """)
     else fail error.conflict("Another sheet has that label.", code: "label_taken")
 
-  _ = pieces.add(edit tx, id, none, Rect { x: 0, y: 0, length: new.length, width: new.width })
+  _ = pieces.add(edit tx, id, none, geometry.whole(new.length, new.width))
   Created(get(edit tx, id))
 }
 

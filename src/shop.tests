@@ -70,3 +70,17 @@ pub fn new_panel(cabinet_id: Int, name: Str, piece_id: Int) -> Reply {
   body = json.object().put("name", name).put("piece_id", piece_id).finish()
   admin().post("/cabinets/{cabinet_id}/panels", body)
 }
+
+pub fn mark(sheet_id: Int, x: Str, y: Str, length: Str = "10", width: Str = "10") -> Reply {
+  admin().post(
+    "/sheets/{sheet_id}/defects",
+    """
+      \{"rect": \{"x": {x}, "y": {y}, "length": {length}, "width": {width}}}
+      """,
+  )
+}
+
+// The names in a list of a reply's, as in ["Galaga", "Joust"].
+pub fn names(reply: Reply, path: Str) -> List<Text> {
+  List.filled_by(reply.int_at("{path}.size"), i => reply.text_at("{path}.{i}.name"))
+}

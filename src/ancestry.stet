@@ -7,8 +7,7 @@ import server/row_ids { Id }
 import server/verbs { Verbs }
 import ./access { Pieces }
 import ./geometry { Cut, Rect }
-import ./piece { Piece }
-import ./pieces
+import ./pieces { Inspected }
 import ./sheets { Sheet }
 
 pub fn add_routes(edit router: http.Router<Text>) {
@@ -19,7 +18,7 @@ pub fn add_routes(edit router: http.Router<Text>) {
 data Ancestor is Json, Row { id: Id<Pieces>, rect: Rect, cut: Cut, cut_by: Int, cut_at: Moment }
 
 // `ancestors` begins with the whole sheet, and ends with the piece's parent.
-data Ancestry is Json { sheet: Sheet, ancestors: List<Ancestor>, piece: Piece }
+data Ancestry is Json { sheet: Sheet, ancestors: List<Ancestor>, piece: Inspected }
 
 fn show_ancestry(_: SignedIn<Text>, edit tx: Tx, id: Id<Pieces>) -> Ancestry {
   piece = pieces.get(edit tx, id)
@@ -37,5 +36,6 @@ fn show_ancestry(_: SignedIn<Text>, edit tx: Tx, id: Id<Pieces>) -> Ancestry {
     order by piece.id
     """)
 
-  Ancestry { sheet: sheets.get(edit tx, piece.sheet_id), ancestors, piece }
+  sheet = sheets.get(edit tx, piece.sheet_id)
+  Ancestry { sheet, ancestors, piece: pieces.inspect(edit tx, piece) }
 }

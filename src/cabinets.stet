@@ -58,6 +58,9 @@ fn add_panel(_: SignedIn<Text>, edit tx: Tx, id: Id<Cabinets>, new: NewPanel) ->
   cabinet = get_cabinet(edit tx, id)
   piece = pieces.get(edit tx, new.piece_id)
   pieces.check_shelved(piece)
+  if pieces.inspect(edit tx, piece).is_condemned {
+    fail error.conflict("That piece has a defect in it.", code: "condemned")
+  }
 
   panel = tx.execute_one<Panel>("""
     insert into {access.panels()} (cabinet_id, name, piece_id)

@@ -8,13 +8,13 @@ import server/verbs { Verbs }
 import ./access { Pieces }
 import ./geometry { Cut, Rect, Sides }
 import ./piece { Piece }
-import ./pieces
+import ./pieces { Inspected }
 
 pub fn add_routes(edit router: http.Router<Text>) {
   router.change("POST /pieces/:id/cut", record_cut)
 }
 
-data Children { first: Piece?, second: Piece? }
+data Children { first: Inspected?, second: Inspected? }
 Children is Json { writes_null = true }
 
 fn record_cut(caller: SignedIn<Text>, edit tx: Tx, id: Id<Pieces>, cut: Cut) -> Created<Children> {
@@ -46,7 +46,8 @@ fn split(rect: Rect, cut: Cut) -> Sides {
   }
 }
 
-fn add_child(edit tx: Tx, parent: Piece, side: Rect?) -> Piece? {
+fn add_child(edit tx: Tx, parent: Piece, side: Rect?) -> Inspected? {
   id = pieces.add(edit tx, parent.sheet_id, parent.id, try side)
-  pieces.get(edit tx, id)
+  child = pieces.get(edit tx, id)
+  pieces.inspect(edit tx, child)
 }

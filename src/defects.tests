@@ -72,3 +72,21 @@ test "an inspector may mark a defect, and an operator may not" {
     expect hire("bo", "inspector").post("/sheets/1/defects", body).int_at("defect.marked_by") == 3
   })
 }
+
+test "a condemned piece can't be a panel, but its sound part can once it's sawn off" {
+  with_server(() => {
+    (cabinet, whole) = (new_cabinet("Galaga"), new_sheet("A").int_at("piece_id"))
+    _ = new_sheet("B")
+    _ = mark(1, "100", "403")
+    expect refusal(new_panel(cabinet, "side", whole)) == "409 condemned"
+
+    strips = saw(whole, "width", "400", "3", "817")
+    expect strips.json_at("first.is_condemned") == "false"
+    expect strips.json_at("second.is_condemned") == "true"
+    expect new_panel(cabinet, "side", strips.int_at("first.id")).status() == 201
+
+    listed = admin().get("/pieces")
+    expect List.filled_by(4, i => listed.json_at("items.{i}.is_condemned"))
+      == ["true", "false", "false", "true"]
+  })
+}

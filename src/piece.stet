@@ -38,3 +38,18 @@ pub fn under(pieces: [Piece], patch: Rect) -> List<Piece> {
 
   pieces.filter(piece => piece.rect.overlaps(patch))
 }
+
+// The bad patches on some sheets. A sheet that isn't listed has none.
+pub type Patches = Map<Id<Sheets>, List<Rect>>
+
+pub spec fn Piece.is_sound(self, patches: Patches) -> Bool {
+  on_sheet = patches.get(@sheet_id) else return true
+  every patch in on_sheet { not @has_wood_in(patch) }
+}
+
+pub fn Piece.is_condemned(self, patches: Patches) -> Bool {
+  claim result == not @is_sound(patches)
+
+  on_sheet = patches.get(@sheet_id) else return false
+  on_sheet.any(patch => @rect.overlaps(patch))
+}

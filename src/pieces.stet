@@ -1,6 +1,8 @@
 // Finding and saving pieces.
 import error
-import sql
+import format { Flat }
+import json { Json }
+import sql { Row }
 import server/db { Page, Tx }
 import server/http { SignedIn }
 import server/row
@@ -9,7 +11,7 @@ import server/verbs { Verbs }
 import ./access { Pieces, Sheets }
 import ./api { Paging }
 import ./geometry { Rect }
-import ./piece { Piece, Status }
+import ./piece { Patches, Piece, Status }
 
 pub fn add_routes(edit router: http.Router<Text>) {
   router.query("GET /pieces", list_pieces)
@@ -53,13 +55,42 @@ pub fn check_shelved(piece: Piece) {
   }
 }
 
+data Patch is Row { sheet_id: Id<Sheets>, rect: Rect }
+
+// The bad patches on these pieces' sheets.
+pub fn patches_for(edit tx: Tx, pieces: [Piece]) -> Patches {
+  sheet_ids = Set.of(pieces.map(piece => piece.sheet_id)).keys()
+  var patches: Patches = Map()
+  for patch in tx.all<Patch>("select * from {access.defects()} where sheet_id = any({sheet_ids})") {
+    patches.get_or_insert(patch.sheet_id, []).push(patch.rect)
+  }
+
+  patches
+}
+
+// A piece as a reply shows it. Whether it's condemned isn't stored, so it can't be out of date.
+pub data Inspected is Json { piece: Flat<Piece>, is_condemned: Bool }
+
+fn inspected(piece: Piece, patches: Patches) -> Inspected {
+  Inspected { piece: Flat(piece), is_condemned: piece.is_condemned(patches) }
+}
+
+pub fn inspect(edit tx: Tx, piece: Piece) -> Inspected {
+  inspected(piece, patches_for(edit tx, [piece]))
+}
+
 data Filter is http.Query { sheet_id: Id<Sheets>? = none, status: Status? = none }
 
-fn list_pieces(_: SignedIn<Text>, edit tx: Tx, filter: Filter, paging: Paging) -> Page<Piece> {
+fn list_pieces(_: SignedIn<Text>, edit tx: Tx, filter: Filter, paging: Paging) -> Page<Inspected> {
   var wanted = rows()
   if filter.sheet_id is some(sheet_id) { wanted = wanted.where("sheet_id = {sheet_id}") }
   if filter.status is some(status) { wanted = wanted.where("status = {status}") }
-  tx.page<Piece>(wanted, "id", paging.page())
+  page = tx.page<Piece>(wanted, "id", paging.page())
+  patches = patches_for(edit tx, page.items)
+  Page { items: page.items.map(piece => inspected(piece, patches)), next: page.next }
 }
 
-fn show_piece(_: SignedIn<Text>, edit tx: Tx, id: Id<Pieces>) -> Piece { get(edit tx, id) }
+fn show_piece(_: SignedIn<Text>, edit tx: Tx, id: Id<Pieces>) -> Inspected {
+  piece = get(edit tx, id)
+  inspect(edit tx, piece)
+}

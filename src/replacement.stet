@@ -1,0 +1,73 @@
+// Choosing the offcut that a panel is remade from.
+import ./geometry { Extent }
+import ./piece { Patches, Piece }
+
+// A piece's size as seen with its grain running one fixed way, however it lay in its sheet.
+data Blank { along_grain: Extent, across_grain: Extent }
+
+fn blank_of(piece: Piece) -> Blank {
+  match piece.wood.grain {
+    :along_length => Blank { along_grain: piece.rect.length, across_grain: piece.rect.width }
+    :along_width => Blank { along_grain: piece.rect.width, across_grain: piece.rect.length }
+  }
+}
+
+// In millionths of a square millimeter.
+fn area(blank: Blank) -> Int { blank.along_grain.units * blank.across_grain.units }
+
+spec fn face(piece: Piece) -> Int { piece.rect.length.units * piece.rect.width.units }
+
+// Lay the panel on the offcut with their grains in line, which takes a quarter turn if their sheets
+// differ. The offcut has to cover it.
+spec fn covers(offcut: Piece, panel: Piece) -> Bool {
+  if offcut.wood.grain == panel.wood.grain {
+    offcut.rect.length >= panel.rect.length and offcut.rect.width >= panel.rect.width
+  } else {
+    offcut.rect.width >= panel.rect.length and offcut.rect.length >= panel.rect.width
+  }
+}
+
+spec fn would_do(offcut: Piece, panel: Piece, patches: Patches) -> Bool {
+  offcut.status == :shelved
+    and offcut.parent_id is not none
+    and offcut.wood.finish == panel.wood.finish
+    and offcut.wood.thickness == panel.wood.thickness
+    and covers(offcut, panel)
+    and offcut.is_sound(patches)
+}
+
+fn can_replace(offcut: Piece, panel: Piece, patches: Patches) -> Bool {
+  claim result == would_do(offcut, panel, patches)
+
+  if offcut.status != :shelved or offcut.parent_id is none { return false }
+  if offcut.wood.finish != panel.wood.finish { return false }
+  if offcut.wood.thickness != panel.wood.thickness { return false }
+
+  (has, needs) = (blank_of(offcut), blank_of(panel))
+  has.along_grain >= needs.along_grain
+    and has.across_grain >= needs.across_grain
+    and not offcut.is_condemned(patches)
+}
+
+// The smallest of these pieces that the panel can be remade from, or the first of those that tie.
+// `patches` has to have all of their sheets' defects.
+pub fn pick(offcuts: [Piece], panel: Piece, patches: Patches) -> Piece? {
+  claim (result is none) == every offcut in offcuts { not would_do(offcut, panel, patches) }
+  claim if result is some(chosen) { offcuts.has(chosen) and would_do(chosen, panel, patches) }
+  claim if result is some(chosen) {
+    every other in offcuts {
+      if would_do(other, panel, patches) { face(chosen) <= face(other) }
+    }
+  }
+
+  // Nobody is sent for wood that's gone or promised, for too little, or for the bad panel itself.
+  claim if result is some(chosen) {
+    chosen.status is not :cut_up | :reserved | :fitted | :discarded
+      and face(chosen) >= face(panel)
+      and (panel.is_sound(patches) or chosen != panel)
+  }
+
+  offcuts
+    .filter(offcut => can_replace(offcut, panel, patches))
+    .min_by(offcut => area(blank_of(offcut)))
+}

@@ -113,3 +113,13 @@ pub Defects is row_ids.Table {
 }
 
 pub fn defects() -> sql.Writable<Defects, sql.Everyone> { Defects.rows() }
+
+pub type Remakes {}
+Remakes is tables.Shared { name = "remake" }
+
+pub Remakes is row_ids.Table {
+  Key = Int
+  fn column() -> row_ids.Column { Remakes.whole().ids_in("id") }
+}
+
+pub fn remakes() -> sql.Writable<Remakes, sql.Everyone> { Remakes.rows() }

@@ -141,5 +141,33 @@ pub Migrations is db.Schema {
         create index defect_by_sheet on defect (sheet_id, id)
         """,
     ),
+    db.step(
+      "create_remake",
+      """
+        create table remake (
+          id bigserial primary key,
+          panel_id bigint not null references panel,
+          status text not null check (status in ('open', 'done', 'canceled', 'spoiled')),
+          old_piece_id bigint not null references piece,
+          new_piece_id bigint not null references piece);
+        create unique index one_remake_at_a_time on remake (panel_id) where status = 'open';
+        create unique index reserved_once on remake (new_piece_id) where status = 'open';
+        create index remake_by_piece on remake (new_piece_id);
+        create index remake_by_status on remake (status, id)
+        """,
+    ),
+    db_rules.always(
+      "reserved_piece_has_remake",
+      "piece",
+      """
+        (status = 'reserved')
+          = exists (select 1 from remake where new_piece_id = piece.id and remake.status = 'open')
+        """,
+    ),
+    db_rules.on_update(
+      "only_shelved_piece_is_reserved",
+      "piece",
+      "new.status <> 'reserved' or old.status in ('shelved', 'reserved')",
+    ),
   ]
 }

@@ -3,7 +3,7 @@ import sql
 import server/scenarios
 import server/test_db
 import ./main { with_server }
-import ./shop { new_sheet, saw }
+import ./shop { new_bad_panel, new_offcut, new_sheet, saw }
 
 with scenarios
 with Keys, KeyChecks = shop.test_keys()
@@ -40,5 +40,24 @@ test "the database refuses a family tree that no saw could make" {
     expect_refused("piece_never_moves", "update piece set y = 400 where id = 3")
     expect_refused("cut_up_piece_has_cut", "update piece set status = 'shelved' where id = 1")
     expect_refused("fitted_piece_has_panel", "update piece set status = 'fitted' where id = 2")
+  })
+}
+
+test "the database refuses to reserve a piece that isn't free" {
+  with_server(() => {
+    _ = new_offcut("A", 700, 500)  // Piece 2 is cut from piece 1.
+    _ = shop.remake(new_bad_panel("Galaga"))
+    _ = new_bad_panel("Joust")
+    expect_refused("reserved_once", "insert into remake values (9, 2, 'open', 4, 2)")
+    expect_refused("reserved_piece_has_remake", "insert into remake values (9, 2, 'open', 4, 1)")
+    expect_refused(
+      "only_shelved_piece_is_reserved",
+      """
+        with taken as (update piece set status = 'reserved' where id = 4),
+          swapped as (update panel set piece_id = 2 where id = 2),
+          fitted as (update piece set status = 'fitted' where id = 2)
+        update remake set new_piece_id = 4
+        """,
+    )
   })
 }

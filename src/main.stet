@@ -16,6 +16,7 @@ import ./cuts
 import ./ancestry
 import ./cabinets
 import ./defects
+import ./remakes
 import ./sheets
 
 fn add_routes(edit router: http.Router<Text>) {
@@ -26,6 +27,7 @@ fn add_routes(edit router: http.Router<Text>) {
   ancestry.add_routes(edit router)
   cabinets.add_routes(edit router)
   defects.add_routes(edit router)
+  remakes.add_routes(edit router)
   router.health("/healthz", () => true)
 }
 

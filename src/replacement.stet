@@ -1,4 +1,5 @@
 // Choosing the offcut that a panel is remade from.
+import json { Json }
 import ./geometry { Extent }
 import ./piece { Patches, Piece }
 
@@ -70,4 +71,21 @@ pub fn pick(offcuts: [Piece], panel: Piece, patches: Patches) -> Piece? {
   offcuts
     .filter(offcut => can_replace(offcut, panel, patches))
     .min_by(offcut => area(blank_of(offcut)))
+}
+
+// The size to saw an offcut down to, in the directions of the offcut's own sheet.
+pub data Target is Json { length: Extent, width: Extent }
+
+pub fn target(offcut: Piece, panel: Piece) -> Target {
+  // A piece of that size is the same as the panel, and its grain runs the same way.
+  claim blank_of(Piece { ..offcut, rect: geometry.whole(result.length, result.width) })
+    == blank_of(panel)
+  claim covers(offcut, panel)
+    == (result.length <= offcut.rect.length and result.width <= offcut.rect.width)
+
+  needs = blank_of(panel)
+  match offcut.wood.grain {
+    :along_length => Target { length: needs.along_grain, width: needs.across_grain }
+    :along_width => Target { length: needs.across_grain, width: needs.along_grain }
+  }
 }

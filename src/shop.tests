@@ -84,3 +84,26 @@ pub fn mark(sheet_id: Int, x: Str, y: Str, length: Str = "10", width: Str = "10"
 pub fn names(reply: Reply, path: Str) -> List<Text> {
   List.filled_by(reply.int_at("{path}.size"), i => reply.text_at("{path}.{i}.name"))
 }
+
+// Shelves one offcut of this size, at the corner of a new sheet that has this label.
+pub fn new_offcut(
+  label: Str,
+  length: Int,
+  width: Int,
+  finish: Str = "birch",
+  thickness: Str = "18",
+  grain: Str = "along_length",
+) -> Int {
+  sheet = new_sheet(label, "{length + 3}", "{width}", finish, thickness, grain)
+  saw(sheet.int_at("piece_id"), "length", "{length}", "3", "0").int_at("first.id")
+}
+
+// Makes a panel of 600 along the grain by 400 across it, and marks a defect in it.
+pub fn new_bad_panel(name: Str) -> Int {
+  sheet = new_sheet(name, "600", "400")
+  panel_id = new_panel(new_cabinet(name), "side", sheet.int_at("piece_id")).int_at("id")
+  _ = mark(sheet.int_at("id"), "0", "0")
+  panel_id
+}
+
+pub fn remake(panel_id: Int) -> Reply { admin().post("/panels/{panel_id}/remakes", "") }

@@ -1,0 +1,126 @@
+// Remaking a condemned panel from an offcut, which is reserved for as long as the remake is open.
+import error
+import format { Flat }
+import json { Json }
+import sql { Row }
+import server/db { Page, Tx }
+import server/http { Created, SignedIn }
+import server/row
+import server/row_ids { Id }
+import server/verbs { Verbs }
+import ./access { Panels, Pieces, Remakes }
+import ./api { Paging }
+import ./cabinets
+import ./piece { Piece }
+import ./pieces { Inspected }
+import ./replacement { Target }
+
+pub fn add_routes(edit router: http.Router<Text>) {
+  router.change("POST /panels/:id/remakes", start_remake)
+  router.query("GET /remakes", list_remakes)
+  router.query("GET /remakes/:id", show_remake)
+  router.change("POST /remakes/:id/cancel", cancel_remake)
+}
+
+type Status = open | done | canceled | spoiled
+Status is Json
+Status is Row
+
+pub data Remake is Json, Row {
+  id: Id<Remakes>,
+  panel_id: Id<Panels>,
+  status: Status,
+  old_piece_id: Id<Pieces>,
+  new_piece_id: Id<Pieces>,
+}
+
+// All that an operator needs: which piece to fetch, and the size to saw it down to.
+data Job is Json { remake: Flat<Remake>, piece: Inspected, cut_to: Target }
+
+fn get(edit tx: Tx, id: Id<Remakes>) -> Remake {
+  tx.find<Remake>(access.remakes(), id) else fail error.not_found("There's no such remake.")
+}
+
+fn get_open(edit tx: Tx, id: Id<Remakes>) -> Remake {
+  remake = get(edit tx, id)
+  if remake.status != :open {
+    fail error.conflict("That remake is {remake.status}.", code: "remake_closed")
+  }
+
+  remake
+}
+
+fn job(edit tx: Tx, remake: Remake) -> Job {
+  old_piece = pieces.get(edit tx, remake.old_piece_id)
+  new_piece = pieces.get(edit tx, remake.new_piece_id)
+  Job {
+    remake: Flat(remake),
+    piece: pieces.inspect(edit tx, new_piece),
+    cut_to: replacement.target(new_piece, old_piece),
+  }
+}
+
+fn start_remake(_: SignedIn<Text>, edit tx: Tx, id: Id<Panels>) -> Created<Job> {
+  panel = cabinets.get_panel(edit tx, id)
+  old_piece = pieces.get(edit tx, panel.piece_id)
+  if not pieces.inspect(edit tx, old_piece).is_condemned {
+    fail error.conflict("No defect has been marked in that panel.", code: "panel_is_sound")
+  }
+
+  if tx.one<Int>("select id from {access.remakes()} where panel_id = {id} and status = 'open'")
+      is not none {
+    fail error.conflict("That panel is already being remade.", code: "already_remaking")
+  }
+
+  offcuts = shelved_like(edit tx, old_piece)
+  offcut = reserve_best(edit tx, offcuts, old_piece)
+    else fail error.conflict("No offcut on the shelf will do.", code: "no_offcut")
+
+  remake = row.required(tx.execute_one<Remake>("""
+    insert into {access.remakes()} (panel_id, status, old_piece_id, new_piece_id)
+    values ({id}, 'open', {old_piece.id}, {offcut.id}) returning *
+    """))
+  Created(job(edit tx, remake))
+}
+
+// This only saves reading pieces that `replacement.pick` would pass over. The oldest come first, so
+// that they win a tie.
+fn shelved_like(edit tx: Tx, panel: Piece) -> List<Piece> {
+  tx.all<Piece>("""
+    select * from {pieces.rows()} as piece
+    where status = 'shelved' and finish = {panel.wood.finish} and thickness = {panel.wood.thickness}
+    order by id
+    """)
+}
+
+fn reserve_best(edit tx: Tx, offcuts: [Piece], panel: Piece) -> Piece? {
+  best = try replacement.pick(offcuts, panel, pieces.patches_for(edit tx, offcuts))
+  pieces.set_status(edit tx, best.id, :reserved)
+  best
+}
+
+// Gives up a remake, and puts its piece back on the shelf.
+fn abandon(edit tx: Tx, remake: Remake, status: Status) -> Remake {
+  closed = Remake { ..remake, status }
+  tx.save(access.remakes(), remake, closed)
+  pieces.set_status(edit tx, remake.new_piece_id, :shelved)
+  closed
+}
+
+fn cancel_remake(_: SignedIn<Text>, edit tx: Tx, id: Id<Remakes>) -> Remake {
+  remake = get_open(edit tx, id)
+  abandon(edit tx, remake, :canceled)
+}
+
+data Filter is http.Query { status: Status? = none }
+
+fn list_remakes(_: SignedIn<Text>, edit tx: Tx, filter: Filter, paging: Paging) -> Page<Remake> {
+  var wanted = access.remakes()
+  if filter.status is some(status) { wanted = wanted.where("status = {status}") }
+  tx.page<Remake>(wanted, "id", paging.page())
+}
+
+fn show_remake(_: SignedIn<Text>, edit tx: Tx, id: Id<Remakes>) -> Job {
+  remake = get(edit tx, id)
+  job(edit tx, remake)
+}

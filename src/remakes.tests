@@ -1,0 +1,85 @@
+import keys { KeyChecks }
+import tasks
+import server/scenarios
+import ./main { with_server }
+import ./shop {
+  admin, mark, new_bad_panel, new_cabinet, new_offcut, new_panel, new_sheet, refusal, saw,
+  status_of,
+}
+
+with scenarios
+with Keys, KeyChecks = shop.test_keys()
+
+test "a remake reserves the smallest sound offcut of the right wood" {
+  with_server(() => {
+    _ = new_offcut("flawed", 600, 400)
+    _ = mark(1, "590", "390")
+    _ = new_offcut("oak", 600, 400, finish: "oak")
+    _ = new_offcut("thin", 600, 400, thickness: "12")
+    _ = new_offcut("cross-grained", 610, 410, grain: "along_width")
+    _ = new_sheet("uncut", "600", "400")
+    large = new_offcut("large", 900, 900)
+    turned = new_offcut("turned", 450, 650, finish: "Birch", grain: "along_width")
+
+    job = shop.remake(new_bad_panel("Galaga"))
+    expect job.int_at("piece.id") == turned and job.text_at("piece.status") == "reserved"
+    expect job.json_at("cut_to") == `{"length":400.000,"width":600.000}`
+    expect admin().get("/remakes/{job.int_at("id")}").body == job.body
+
+    expect shop.remake(new_bad_panel("Joust")).int_at("piece.id") == large
+    expect refusal(shop.remake(new_bad_panel("Tron"))) == "409 no_offcut"
+  })
+}
+
+test "only a condemned panel is remade, and only once at a time" {
+  with_server(() => {
+    sound = new_panel(new_cabinet("Joust"), "side", new_offcut("A", 100, 100)).int_at("id")
+    for label in ["B", "C"] { _ = new_offcut(label, 700, 500) }
+    expect refusal(shop.remake(sound)) == "409 panel_is_sound"
+    expect shop.remake(99).status() == 404
+
+    bad = new_bad_panel("Galaga")
+    expect shop.remake(bad).status() == 201
+    expect refusal(shop.remake(bad)) == "409 already_remaking"
+  })
+}
+
+test "nobody else can use a reserved offcut until its remake is canceled" {
+  with_server(() => {
+    offcut = new_offcut("A", 700, 500)
+    id = shop.remake(new_bad_panel("Galaga")).int_at("id")
+    expect refusal(saw(offcut, "width", "100", "3", "397")) == "409 reserved"
+    expect refusal(new_panel(1, "back", offcut)) == "409 reserved"
+
+    expect admin().post("/remakes/{id}/cancel", "").text_at("status") == "canceled"
+    expect shop.remake(new_bad_panel("Joust")).int_at("piece.id") == offcut
+    expect refusal(admin().post("/remakes/{id}/cancel", "")) == "409 remake_closed"
+    expect status_of(offcut) == "reserved"
+    expect admin().get("/remakes?status=open").int_at("items.size") == 1
+  })
+}
+
+test "three remakes at once share out two offcuts" {
+  with_server(() => {
+    offcuts = [new_offcut("A", 700, 500), new_offcut("B", 800, 500)]
+    panels = ["Galaga", "Joust", "Tron"].map(name => new_bad_panel(name))
+    replies = tasks.map_index(3, i => shop.remake(panels[i]))
+    started = replies.filter(reply => reply.status() == 201)
+    expect started.map(job => job.int_at("piece.id")).sorted() == offcuts
+    expect replies.any(reply => reply.status() != 201 and refusal(reply) == "409 no_offcut")
+  })
+}
+
+test "an offcut that's cut and wanted at once goes to just one of them" {
+  with_server(() => {
+    (offcut, panel) = (new_offcut("A", 700, 500), new_bad_panel("Galaga"))
+    cutter = each(0, 1)
+    statuses = tasks.map_index(2, i => {
+      if i == cutter { return saw(offcut, "width", "250", "3", "247").status() }
+      shop.remake(panel).status()
+    })
+
+    expect statuses.sorted() == [201, 409]
+    expect status_of(offcut) == if statuses[cutter] == 201 { "cut_up" } else { "reserved" }
+  })
+}

@@ -20,16 +20,27 @@ Children is Json { writes_null = true }
 fn record_cut(caller: SignedIn<Text>, edit tx: Tx, id: Id<Pieces>, cut: Cut) -> Created<Children> {
   parent = pieces.get(edit tx, id)
   pieces.check_shelved(parent)
-  sides = split(parent.rect, cut)
+  (first, second) = cut_up(edit tx, caller, parent, cut)
 
-  pieces.set_status(edit tx, id, :cut_up)
+  Created(Children {
+    first: if first is some(child) { pieces.inspect(edit tx, child) } else { none },
+    second: if second is some(child) { pieces.inspect(edit tx, child) } else { none },
+  })
+}
+
+// Saves a cut of a piece that the caller has the right to use, and shelves its two sides.
+pub fn cut_up(edit tx: Tx, by: SignedIn<Text>, parent: Piece, cut: Cut) -> (Piece?, Piece?) {
+  sides = split(parent.rect, cut)
+  pieces.set_status(edit tx, parent.id, :cut_up)
   tx.execute("""
     insert into {access.cuts()} (piece_id, dimension, first, kerf, second, cut_by)
-    values ({id}, {cut.dimension}, {cut.first}, {cut.kerf}, {cut.second}, {access.account_id(caller)})
+    values ({parent.id}, {cut.dimension}, {cut.first}, {cut.kerf}, {cut.second},
+      {access.account_id(by)})
     """)
+
   first = add_child(edit tx, parent, sides.first)
   second = add_child(edit tx, parent, sides.second)
-  Created(Children { first, second })
+  (first, second)
 }
 
 fn split(rect: Rect, cut: Cut) -> Sides {
@@ -46,8 +57,7 @@ fn split(rect: Rect, cut: Cut) -> Sides {
   }
 }
 
-fn add_child(edit tx: Tx, parent: Piece, side: Rect?) -> Inspected? {
+fn add_child(edit tx: Tx, parent: Piece, side: Rect?) -> Piece? {
   id = pieces.add(edit tx, parent.sheet_id, parent.id, try side)
-  child = pieces.get(edit tx, id)
-  pieces.inspect(edit tx, child)
+  pieces.get(edit tx, id)
 }

@@ -169,5 +169,25 @@ pub Migrations is db.Schema {
       "piece",
       "new.status <> 'reserved' or old.status in ('shelved', 'reserved')",
     ),
+    db.step(
+      "spoil_remake",
+      """
+        alter table remake
+          add spoiled_by bigint references defect,
+          add check ((status = 'spoiled') = (spoiled_by is not null));
+        create index remake_by_defect on remake (spoiled_by)
+        """,
+    ),
+    db_rules.always(
+      "reserved_piece_is_sound",
+      "piece",
+      """
+        status <> 'reserved' or not exists (
+          select 1 from defect d
+          where d.sheet_id = piece.sheet_id
+            and d.x < piece.x + piece.length and piece.x < d.x + d.length
+            and d.y < piece.y + piece.width and piece.y < d.y + d.width)
+        """,
+    ),
   ]
 }

@@ -61,3 +61,14 @@ test "the database refuses to reserve a piece that isn't free" {
     )
   })
 }
+
+test "the database refuses to leave a condemned piece reserved" {
+  with_server(() => {
+    _ = new_offcut("A", 700, 500)
+    _ = shop.remake(new_bad_panel("Galaga"))
+    expect_refused(
+      "reserved_piece_is_sound",
+      "insert into defect values (9, 1, 699, 0, 4, 4, '', 1)",
+    )
+  })
+}

@@ -13,6 +13,7 @@ import ./cabinets { Cabinet, Panel }
 import ./geometry { Rect }
 import ./piece { Piece }
 import ./pieces
+import ./remakes { Remake }
 import ./sheets
 
 pub fn add_routes(edit router: http.Router<Text>) {
@@ -36,6 +37,7 @@ data Report is Json {
   cabinets: List<Cabinet>,
   panels: List<Panel>,
   offcut_ids: List<Id<Pieces>>,
+  spoiled_remakes: List<Remake>,  // Their panels need another offcut.
 }
 
 type Note = Text where it.char_count() <= 1_000
@@ -55,6 +57,8 @@ fn mark_defect(by: Inspector, edit tx: Tx, id: Id<Sheets>, new: NewDefect) -> Cr
     returning *
     """))
 
+  condemned = pieces_under(edit tx, defect)
+  remakes.spoil(edit tx, defect.id, condemned)
   Created(report(edit tx, defect))
 }
 
@@ -81,6 +85,7 @@ fn report(edit tx: Tx, defect: Defect) -> Report {
     ),
     panels,
     offcut_ids: condemned.filter(piece => piece.status == :shelved).map(piece => piece.id),
+    spoiled_remakes: remakes.spoiled_by(edit tx, defect.id),
   }
 }
 

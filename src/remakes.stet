@@ -8,9 +8,11 @@ import server/http { Created, SignedIn }
 import server/row
 import server/row_ids { Id }
 import server/verbs { Verbs }
-import ./access { Panels, Pieces, Remakes }
+import ./access { Defects, Panels, Pieces, Remakes }
 import ./api { Paging }
-import ./cabinets
+import ./cabinets { Panel }
+import ./cuts
+import ./geometry { Cut }
 import ./piece { Piece }
 import ./pieces { Inspected }
 import ./replacement { Target }
@@ -19,12 +21,15 @@ pub fn add_routes(edit router: http.Router<Text>) {
   router.change("POST /panels/:id/remakes", start_remake)
   router.query("GET /remakes", list_remakes)
   router.query("GET /remakes/:id", show_remake)
+  router.change("POST /remakes/:id/cut", cut_for_remake)
+  router.change("POST /remakes/:id/finish", finish_remake)
   router.change("POST /remakes/:id/cancel", cancel_remake)
 }
 
-type Status = open | done | canceled | spoiled
-Status is Json
-Status is Row
+// A remake is spoiled when a defect is marked in the piece that was reserved for it.
+pub type Status = open | done | canceled | spoiled
+pub Status is Json
+pub Status is Row
 
 pub data Remake is Json, Row {
   id: Id<Remakes>,
@@ -32,6 +37,7 @@ pub data Remake is Json, Row {
   status: Status,
   old_piece_id: Id<Pieces>,
   new_piece_id: Id<Pieces>,
+  spoiled_by: Id<Defects>?,
 }
 
 // All that an operator needs: which piece to fetch, and the size to saw it down to.
@@ -99,9 +105,52 @@ fn reserve_best(edit tx: Tx, offcuts: [Piece], panel: Piece) -> Piece? {
   best
 }
 
+data Progress is Json { job: Flat<Job>, leftover: Inspected? }
+
+// The reservation passes to the smaller side that will still do, and the other goes on the shelf.
+fn cut_for_remake(by: SignedIn<Text>, edit tx: Tx, id: Id<Remakes>, cut: Cut) -> Created<Progress> {
+  remake = get_open(edit tx, id)
+  old_piece = pieces.get(edit tx, remake.old_piece_id)
+  parent = pieces.get(edit tx, remake.new_piece_id)
+  (first, second) = cuts.cut_up(edit tx, by, parent, cut)
+
+  children = [first, second].filter_map(side => side)
+  heir = reserve_best(edit tx, children, old_piece) else fail error.conflict(
+    "Neither side would be large enough for the panel. To record this cut, cancel the remake.",
+    code: "too_small",
+  )
+
+  moved = Remake { ..remake, new_piece_id: heir.id }
+  tx.save(access.remakes(), remake, moved)
+  other = children.first_where(child => child.id != heir.id)
+  Created(Progress {
+    job: Flat(job(edit tx, moved)),
+    leftover: if other is some(child) { pieces.inspect(edit tx, child) } else { none },
+  })
+}
+
+// Fits the new piece. The old one goes on the shelf, where its sound parts can be sawn off.
+fn finish_remake(_: SignedIn<Text>, edit tx: Tx, id: Id<Remakes>) -> Remake {
+  remake = get_open(edit tx, id)
+  old_piece = pieces.get(edit tx, remake.old_piece_id)
+  new_piece = pieces.get(edit tx, remake.new_piece_id)
+  if not replacement.is_cut_to_size(new_piece, old_piece) {
+    fail error.conflict("The reserved piece hasn't been cut to size.", code: "not_cut_to_size")
+  }
+
+  panel = cabinets.get_panel(edit tx, remake.panel_id)
+  tx.save(access.panels(), panel, Panel { ..copy panel, piece_id: new_piece.id })
+  pieces.set_status(edit tx, new_piece.id, :fitted)
+  pieces.set_status(edit tx, old_piece.id, :shelved)
+
+  done = Remake { ..remake, status: :done }
+  tx.save(access.remakes(), remake, done)
+  done
+}
+
 // Gives up a remake, and puts its piece back on the shelf.
-fn abandon(edit tx: Tx, remake: Remake, status: Status) -> Remake {
-  closed = Remake { ..remake, status }
+fn abandon(edit tx: Tx, remake: Remake, status: Status, spoiled_by: Id<Defects>? = none) -> Remake {
+  closed = Remake { ..remake, status, spoiled_by }
   tx.save(access.remakes(), remake, closed)
   pieces.set_status(edit tx, remake.new_piece_id, :shelved)
   closed
@@ -110,6 +159,20 @@ fn abandon(edit tx: Tx, remake: Remake, status: Status) -> Remake {
 fn cancel_remake(_: SignedIn<Text>, edit tx: Tx, id: Id<Remakes>) -> Remake {
   remake = get_open(edit tx, id)
   abandon(edit tx, remake, :canceled)
+}
+
+// Ends the remakes that were counting on the pieces that a defect has condemned.
+pub fn spoil(edit tx: Tx, defect_id: Id<Defects>, condemned: [Piece]) {
+  piece_ids = condemned.map(piece => piece.id)
+  for remake in tx.all<Remake>(
+    "select * from {access.remakes()} where status = 'open' and new_piece_id = any({piece_ids})"
+  ) {
+    _ = abandon(edit tx, remake, :spoiled, defect_id)
+  }
+}
+
+pub fn spoiled_by(edit tx: Tx, defect_id: Id<Defects>) -> List<Remake> {
+  tx.all<Remake>("select * from {access.remakes()} where spoiled_by = {defect_id} order by id")
 }
 
 data Filter is http.Query { status: Status? = none }

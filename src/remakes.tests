@@ -3,8 +3,8 @@ import tasks
 import server/scenarios
 import ./main { with_server }
 import ./shop {
-  admin, mark, new_bad_panel, new_cabinet, new_offcut, new_panel, new_sheet, refusal, saw,
-  status_of,
+  admin, mark, new_bad_panel, new_cabinet, new_offcut, new_panel, new_sheet, place, refusal, saw,
+  saw_for, status_of,
 }
 
 with scenarios
@@ -81,5 +81,90 @@ test "an offcut that's cut and wanted at once goes to just one of them" {
 
     expect statuses.sorted() == [201, 409]
     expect status_of(offcut) == if statuses[cutter] == 201 { "cut_up" } else { "reserved" }
+  })
+}
+
+test "a defect in a reserved offcut spoils its remake, and the next one takes another" {
+  with_server(() => {
+    (small, large) = (new_offcut("A", 700, 500), new_offcut("B", 800, 500))
+    panel = new_bad_panel("Galaga")
+    id = shop.remake(panel).int_at("id")
+    expect mark(1, "700", "0", "3").json_at("spoiled_remakes") == "[]"
+
+    report = mark(1, "650", "450")
+    expect report.int_at("spoiled_remakes.0.panel_id") == panel
+    expect report.json_at("offcut_ids") == "[{small}]"
+    expect admin().get("/defects/{report.int_at("defect.id")}").body == report.body
+    expect admin().get("/remakes/{id}").text_at("status") == "spoiled"
+    expect shop.remake(panel).int_at("piece.id") == large
+  })
+}
+
+test "an offcut that's condemned and wanted at once doesn't stay reserved" {
+  with_server(() => {
+    (offcut, panel) = (new_offcut("A", 700, 500), new_bad_panel("Galaga"))
+    marker = each(0, 1)
+    replies =
+      tasks.map_index(2, i => if i == marker { mark(1, "0", "0") } else { shop.remake(panel) })
+
+    // Either the remake was refused, or the inspector was told that it's spoiled.
+    spoiled = replies[marker].int_at("spoiled_remakes.size")
+    expect replies[1 - marker].status() == if spoiled == 1 { 201 } else { 409 }
+    expect status_of(offcut) == "shelved"
+  })
+}
+
+test "an offcut is sawn down and fitted, and the panel then traces back to its new sheet" {
+  with_server(() => {
+    _ = new_offcut("spare", 401, 1500, grain: "along_width")
+    panel = new_bad_panel("Galaga")
+    job = shop.remake(panel)
+    id = job.int_at("id")
+
+    // Both sides would do, so the smaller stays reserved.
+    halved = saw_for(id, "width", "897", "3", "600")
+    expect place(halved, "piece.rect") == "401x600 at 0,900"
+    expect halved.text_at("piece.status") == "reserved"
+    expect status_of(halved.int_at("leftover.id")) == "shelved"
+    expect refusal(admin().post("/remakes/{id}/finish", "")) == "409 not_cut_to_size"
+
+    new_piece = saw_for(id, "length", "400", "1", "0").int_at("piece.id")
+    expect admin().post("/remakes/{id}/finish", "").text_at("status") == "done"
+    expect admin().get("/panels/{panel}").int_at("piece_id") == new_piece
+    expect admin().get("/pieces/{new_piece}/ancestry").text_at("sheet.label") == "spare"
+    expect refusal(admin().post("/remakes/{id}/finish", "")) == "409 remake_closed"
+    expect refusal(saw_for(id, "length", "100", "3", "297")) == "409 remake_closed"
+
+    // The old defect now affects only the old piece, and a new one finds the panel again.
+    first_defect = admin().get("/defects/1")
+    expect first_defect.json_at("panels") == "[]"
+    expect first_defect.json_at("offcut_ids") == "[{job.int_at("old_piece_id")}]"
+    expect mark(1, "0", "1000").int_at("panels.0.id") == panel
+    expect shop.remake(panel).int_at("piece.id") == halved.int_at("leftover.id")
+  })
+}
+
+test "a cut that would ruin a reserved offcut is refused until the remake is canceled" {
+  with_server(() => {
+    offcut = new_offcut("A", 700, 500)
+    id = shop.remake(new_bad_panel("Galaga")).int_at("id")
+    before = admin().get("/pieces").body
+    expect refusal(saw_for(id, "width", "399", "3", "98")) == "409 too_small"
+    expect admin().get("/pieces").body == before
+
+    _ = admin().post("/remakes/{id}/cancel", "")
+    expect saw(offcut, "width", "399", "3", "98").status() == 201
+  })
+}
+
+test "whatever fails, a retried remake reserves one offcut" {
+  set_time_limit(5m)
+  with_server(() => {
+    (small, large) = (new_offcut("A", 700, 500), new_offcut("B", 800, 500))
+    path = "/panels/{new_bad_panel("Galaga")}/remakes"
+    client = admin().with_header("idempotency-key", "k")
+    _ = simulate(() => client.post(path, ""))
+    expect client.post(path, "").int_at("piece.id") == small
+    expect status_of(small) == "reserved" and status_of(large) == "shelved"
   })
 }

@@ -89,3 +89,9 @@ pub fn target(offcut: Piece, panel: Piece) -> Target {
     :along_width => Target { length: needs.across_grain, width: needs.along_grain }
   }
 }
+
+pub fn is_cut_to_size(offcut: Piece, panel: Piece) -> Bool {
+  claim result == (covers(offcut, panel) and covers(panel, offcut))
+
+  blank_of(offcut) == blank_of(panel)
+}

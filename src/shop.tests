@@ -51,13 +51,18 @@ pub fn place(reply: Reply, path: Str = "rect") -> Text {
   "{mm[0]}x{mm[1]} at {mm[2]},{mm[3]}"
 }
 
+fn post_cut(path: Str, dimension: Str, first: Str, kerf: Str, second: Str) -> Reply {
+  admin().post(path, """
+    \{"dimension": "{dimension}", "first": {first}, "kerf": {kerf}, "second": {second}}
+    """)
+}
+
 pub fn saw(piece_id: Int, dimension: Str, first: Str, kerf: Str, second: Str) -> Reply {
-  admin().post(
-    "/pieces/{piece_id}/cut",
-    """
-      \{"dimension": "{dimension}", "first": {first}, "kerf": {kerf}, "second": {second}}
-      """,
-  )
+  post_cut("/pieces/{piece_id}/cut", dimension, first, kerf, second)
+}
+
+pub fn saw_for(remake_id: Int, dimension: Str, first: Str, kerf: Str, second: Str) -> Reply {
+  post_cut("/remakes/{remake_id}/cut", dimension, first, kerf, second)
 }
 
 pub fn status_of(piece_id: Int) -> Text { admin().get("/pieces/{piece_id}").text_at("status") }

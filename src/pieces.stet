@@ -16,6 +16,7 @@ import ./piece { Patches, Piece, Status }
 pub fn add_routes(edit router: http.Router<Text>) {
   router.query("GET /pieces", list_pieces)
   router.query("GET /pieces/:id", show_piece)
+  router.change("POST /pieces/:id/discard", discard_piece)
 }
 
 // Every piece, with its sheet's wood.
@@ -93,4 +94,10 @@ fn list_pieces(_: SignedIn<Text>, edit tx: Tx, filter: Filter, paging: Paging) -
 fn show_piece(_: SignedIn<Text>, edit tx: Tx, id: Id<Pieces>) -> Inspected {
   piece = get(edit tx, id)
   inspect(edit tx, piece)
+}
+
+// The piece stays in the family tree, but is never offered again.
+fn discard_piece(_: SignedIn<Text>, edit tx: Tx, id: Id<Pieces>) {
+  check_shelved(get(edit tx, id))
+  set_status(edit tx, id, :discarded)
 }

@@ -1,7 +1,7 @@
 import keys { KeyChecks }
 import server/scenarios
 import ./main { with_server }
-import ./shop { admin, new_sheet, place }
+import ./shop { admin, new_bad_panel, new_offcut, new_sheet, place, refusal, saw }
 
 with scenarios
 with Keys, KeyChecks = shop.test_keys()
@@ -24,5 +24,16 @@ test "pieces are listed by sheet and by status, a page at a time" {
 
     next = admin().get("/pieces?status=shelved&limit=2").text_at("next")
     expect admin().get("/pieces?status=shelved&after={next}").int_at("items.0.id") == 3
+  })
+}
+
+test "an offcut that's thrown away is never cut, picked or reported" {
+  with_server(() => {
+    (lost, kept) = (new_offcut("A", 700, 500), new_offcut("B", 800, 500))
+    expect admin().post("/pieces/{lost}/discard", "").status() == 204
+    expect refusal(saw(lost, "width", "100", "3", "397")) == "409 discarded"
+    expect shop.remake(new_bad_panel("Galaga")).int_at("piece.id") == kept
+    expect refusal(admin().post("/pieces/{kept}/discard", "")) == "409 reserved"
+    expect shop.mark(1, "0", "0").json_at("offcut_ids") == "[]"
   })
 }

@@ -2,6 +2,7 @@
 import server/db { Schema }
 import server/scenarios { anonymous }
 import server/test_db
+import ./model { Model }
 import ./shop { new_sheet, admin, hire, refusal }
 
 with scenarios
@@ -17,4 +18,13 @@ test "only a manager hands out tokens, and a new token ends the last one" {
     expect admin().post("/accounts/2/token", "").status() == 201
     expect ann.post("/sheets", "\{}").status() == 401
   })
+}
+
+test "the server agrees with a plain model of the shop" {
+  set_time_limit(5m)
+  var model = Model(each(1..=6))
+  with_server(() => model.run(300))
+
+  // A run that reached none of these would show little.
+  for outcome in ["done", "409 no_offcut", "409 condemned"] { expect model.outcomes.has(outcome) }
 }

@@ -1,5 +1,7 @@
 // These tests run the real server beside an empty database, on a simulated network and clock.
+import server/access_test { Customer }
 import server/db { Schema }
+import server/request_search
 import server/scenarios { anonymous }
 import server/test_db
 import ./model { Model }
@@ -27,4 +29,36 @@ test "the server agrees with a plain model of the shop" {
 
   // A run that reached none of these would show little.
   for outcome in ["done", "409 no_offcut", "409 condemned"] { expect model.outcomes.has(outcome) }
+}
+
+// Leaves an open remake and a spare offcut, so that each route has something to work on.
+fn set_up_workers(name: Str) -> Customer {
+  (operator, inspector) =
+    (hire("{name} operator", "operator"), hire("{name} inspector", "inspector"))
+  _ = shop.new_offcut("{name} spare", 900, 900, finish: "oak")
+  for job in ["finished", "open"] {
+    _ = shop.new_offcut("{name} {job} offcut", 700, 400)
+    id = shop.remake(shop.new_bad_panel("{name} {job}")).int_at("id")
+    _ = shop.saw_for(id, "length", "600", "3", "97")
+    if job == "finished" { _ = admin().post("/remakes/{id}/finish", "") }
+  }
+
+  Customer {
+    people: [admin(), inspector, operator],
+    refused: [
+      (operator, "POST /sheets/:id/defects"),
+      (operator, "POST /accounts/*"),
+      (inspector, "POST /accounts/*"),
+    ],
+  }
+}
+
+test "each route needs a token, and the right role" {
+  set_time_limit(5m)
+  access_test.run(with_server, set_up_workers, [:shared("/*")])
+}
+
+test "no request breaks a rule of the database's, or panics" (seed: request_search.Seed) {
+  set_time_limit(5m)
+  request_search.run(with_server, seed, set_up_workers)
 }

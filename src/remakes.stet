@@ -18,7 +18,11 @@ import ./pieces { Inspected }
 import ./replacement { Target }
 
 pub fn add_routes(edit router: http.Router<Text>) {
-  router.change("POST /panels/:id/remakes", start_remake)
+  // Starting one looks at every shelved piece of the panel's wood.
+  router.with(http.Options { cpu: 5s }, group => {
+    group.change("POST /panels/:id/remakes", start_remake)
+  })
+
   router.query("GET /remakes", list_remakes)
   router.query("GET /remakes/:id", show_remake)
   router.change("POST /remakes/:id/cut", cut_for_remake)

@@ -1,0 +1,59 @@
+#!/usr/bin/env python3
+"""A shop far larger than any real one: a sheet cut 1,000 times, and 50,000 offcuts of one wood."""
+import os
+import subprocess
+import time
+from concurrent.futures import ThreadPoolExecutor
+
+from lib.shop import running
+
+DEPTH = 1_000
+OFFCUTS = 50_000
+
+# Each of these sheets is trimmed to one offcut, with a defect in it.
+STOCK = f"""
+    create temp table n as select generate_series(100001, 100000 + {OFFCUTS}) as id;
+    insert into sheet select id, id::text, 'birch', 18, 'along_length', 703, 400 from n;
+    insert into piece select id, id, null, 'cut_up', 0, 0, 703, 400 from n;
+    insert into cut select id, 'length', 700, 3, 0, 1 from n;
+    insert into piece select id + {OFFCUTS}, id, id, 'shelved', 0, 0, 700, 400 from n;
+    insert into defect select id, id, 10, 10, 5, 5, '', 1 from n;
+    analyze
+"""
+
+
+def timed(what, call):
+    start = time.monotonic()
+    result = call()
+    print(f"{what}: {time.monotonic() - start:.3f} s")
+    return result
+
+
+with running() as server:
+    sheet = server.sheet("largest", 100_000, 100_000)
+    rest = server.ok("GET", f"/pieces/{sheet['piece_id']}")
+    for _ in range(DEPTH):
+        rest = server.crosscut(rest["id"], 47, 3, rest["rect"]["length"] - 50)["second"]
+
+    line = timed("ancestry", lambda: server.ok("GET", f"/pieces/{rest['id']}/ancestry"))
+    assert [each["rect"]["x"] for each in line["ancestors"]] == list(range(0, 50 * DEPTH, 50))
+
+    report = timed("defect", lambda: server.mark(sheet["id"], 0, 50 * DEPTH, 100_000))
+    assert len(report["offcut_ids"]) == DEPTH
+
+    subprocess.run(["psql", os.environ["DATABASE_URL"], "-qc", STOCK], check=True)
+    panel = server.bad_panel("Galaga")
+    job = timed("remake", lambda: server.ok("POST", f"/panels/{panel}/remakes"))
+    assert job["piece"]["id"] == rest["id"], job
+
+    # Remakes conflict with each other, so these are run again until each has had its turn.
+    spares = [server.sheet(f"spare {i}", 703, 400)["piece_id"] for i in range(8)]
+    spares = [server.crosscut(whole, 700, 3, 0)["first"]["id"] for whole in spares]
+    panels = [server.bad_panel(f"cabinet {i}") for i in range(8)]
+    with ThreadPoolExecutor(len(panels)) as pool:
+        replies = timed("8 remakes at once", lambda: list(pool.map(
+            lambda panel: server.ok("POST", f"/panels/{panel}/remakes"), panels)))
+    assert sorted(job["piece"]["id"] for job in replies) == spares, replies
+
+    page = timed("list", lambda: server.ok("GET", "/pieces?status=shelved"))
+    assert len(page["items"]) == 100

@@ -25,3 +25,25 @@
 5. A replacement is sound, has the panel's finish and thickness, and is large enough with its grain
    running the same way.
 6. No larger offcut is taken while a smaller one would do.
+
+## Other rules
+
+- A defect that only touches a piece's edge, or lies wholly in a blade's path, doesn't condemn it.
+- A defect has to lie within its sheet. It may be marked before or after the sheet is cut.
+- A condemned piece may be cut, and each side is then judged by its own rectangle.
+- Of two offcuts with the same area, the older is picked.
+- An offcut with a defect anywhere in it is passed over, even if its sound part is large enough.
+- Any shelved piece that came from a cut is an offcut, even one that was meant for a panel and
+  hasn't been recorded as one yet.
+- A finish is kept in lower case, without spaces at its ends. Labels and names are compared exactly.
+- No two sheets share a label, no two cabinets a name, and no two of one cabinet's panels a name.
+- A label, a finish or a name has 1 to 100 characters, and a defect's note up to 1,000.
+- The blade's width is more than 0.
+- A panel has one open remake at a time.
+- When a reserved piece is cut, the smaller side that still covers the panel stays reserved. If
+  neither does, the cut is refused until the remake is canceled.
+- A remake is finished only once its piece is exactly the panel's size. The old piece then goes on
+  the shelf, still condemned.
+- A defect in a reserved piece spoils its remake and shelves the piece. The defect's report lists
+  that remake, with its panel's id, and the panel's next remake has to be asked for.
+- Every account may read everything, and do all but mark defects and manage accounts.

@@ -1,3 +1,97 @@
 # Plywood Offcut Family Tree
 
-An HTTP service on Postgres that follows each cabinet panel back through the saw cuts that made it.
+An HTTP service on Postgres for an arcade cabinet shop. Operators record each straight cut, and it
+works out where every piece lay in its sheet. When an inspector marks a bad patch, it names the
+panels and cabinets affected. For each remake, it reserves the smallest sound offcut with the right
+finish, thickness and grain.
+
+## Running it
+
+Postgres 14 or later has to be installed.
+
+    export ADMIN_TOKEN=$(openssl rand -hex 16)
+    stet run        # serves http://127.0.0.1:8080, on a development database
+
+`stet release` builds it for production, where `DATABASE_URL` names the database, and `HOST`, `PORT`
+and `HOSTS` say where it listens and which names it answers to.
+
+## Measuring
+
+Sizes are millimeters, exact to three places, up to 100,000. Mark one corner of each sheet: `x` runs
+from there along its `length`, and `y` along its `width`. Every piece keeps those directions,
+whichever side is now longer, so mark the same corner on each piece.
+
+A cut divides a piece's `length` or its `width` into `first` (the side at the marked corner), `kerf`
+(the blade's width) and `second`. For a trim that leaves one piece, give the other side as 0.
+
+## An example
+
+On an empty database, in a shell that has the same `ADMIN_TOKEN`:
+
+    get()  { curl -s "127.0.0.1:8080$1" -H "Authorization: Bearer $ADMIN_TOKEN"; echo; }
+    post() { curl -s "127.0.0.1:8080$1" -H "Authorization: Bearer $ADMIN_TOKEN" --json "${2-}"; echo; }
+
+    # The sheet is piece 1. Rip it into 2 and 3, and crosscut 2 into 4 and 5.
+    post /sheets '{"label": "B-17", "finish": "birch", "thickness": 18,
+                   "grain": "along_length", "length": 2440, "width": 1220}'
+    post /pieces/1/cut '{"dimension": "width", "first": 600, "kerf": 3.175, "second": 616.825}'
+    post /pieces/2/cut '{"dimension": "length", "first": 900, "kerf": 3.175, "second": 1536.825}'
+    post /cabinets '{"name": "Galaga"}'
+    post /cabinets/1/panels '{"name": "left side", "piece_id": 4}'
+
+    # This names Galaga's left side. Its remake reserves piece 5, which is smaller than 3.
+    post /sheets/1/defects '{"rect": {"x": 200, "y": 80, "length": 40, "width": 25}, "note": "void"}'
+    post /panels/1/remakes
+    post /remakes/1/cut '{"dimension": "length", "first": 900, "kerf": 3.175, "second": 633.65}'
+    post /remakes/1/finish
+    get /pieces/6/ancestry
+
+## Routes
+
+| Route | What it does |
+|-|-|
+| `POST /sheets` | Adds a sheet, whose `grain` is `along_length` or `along_width`. The reply's `piece_id` is the whole sheet |
+| `GET /sheets`, `GET /sheets/:id` | Shows sheets |
+| `POST /pieces/:id/cut` | Records a cut of a shelved piece, and shelves its two sides |
+| `POST /pieces/:id/discard` | Throws a shelved piece away |
+| `GET /pieces?sheet_id=&status=`, `GET /pieces/:id` | Shows where pieces lay, and whether they're condemned. A status is `shelved`, `reserved`, `fitted`, `cut_up` or `discarded` |
+| `GET /pieces/:id/ancestry` | Shows a piece's sheet, and each cut that led to it |
+| `POST /cabinets`, `GET /cabinets` | Adds or lists cabinets |
+| `POST /cabinets/:id/panels` | Makes a sound, shelved piece into a panel |
+| `GET /cabinets/:id/panels`, `GET /panels/:id` | Shows panels, each with its piece's id |
+| `POST /sheets/:id/defects` | Marks a bad patch, and names the panels, cabinets, offcuts and remakes affected. For inspectors and managers |
+| `GET /sheets/:id/defects`, `GET /defects/:id` | Lists a sheet's defects, or shows what one affects now |
+| `POST /panels/:id/remakes` | Reserves an offcut for a condemned panel, and gives the size to cut it to |
+| `POST /remakes/:id/cut` | Records a cut of the reserved piece |
+| `POST /remakes/:id/finish`, `POST /remakes/:id/cancel` | Fits the reserved piece, or puts it back on the shelf |
+| `GET /remakes?status=`, `GET /remakes/:id` | Shows remakes, which are `open`, `done`, `canceled` or `spoiled` |
+| `POST /accounts` | Adds a `name` with the `role` of `operator`, `inspector` or `manager`. For managers |
+| `POST /accounts/:id/token` | Gives an account a new token, and ends its last. For managers |
+
+Every route but `GET /healthz` needs a bearer token, and `ADMIN_TOKEN` is a manager's. A list has up
+to `limit` items (100 at most), and its `next` is the following page's `after`. A write that's sent
+again with the same `idempotency-key` header gets its first reply, except that each request for a
+token makes a new one. A 409 or a 422 has a `code`, such as `does_not_add_up`, `reserved` or
+`no_offcut`. NOTES.md has the finer rules.
+
+## What's proved, and what isn't
+
+Proved, for every input:
+
+- A cut's measurements are accepted exactly when its sides and the blade add up to the dimension
+  and leave some wood. Each side gets exactly the wood on its side of the blade.
+- A piece counts as condemned exactly when some of its own wood lies in one of the defects that
+  were read for its sheet.
+- Among the pieces that were read, the replacement is the smallest by area that's a sound, shelved
+  offcut of the panel's finish and thickness, and covers the panel with their grains in line. None
+  is picked only if there's no such piece.
+- The size to cut a replacement to is the panel's own, with its grain the same way.
+
+Checked by the database at each commit: a cut adds up; a piece is cut once; a child lies where its
+cut put it, and never moves; only a shelved piece is reserved, and for one remake; a reserved piece
+has no defect; and a piece is at most one panel.
+
+Only tested: that the routes read the right pieces and defects and save the right results, naming a
+defect's panels and cabinets, the ancestry, the steps of a remake, roles and retries. The tests
+include a plain model of the shop, requests that race, injected failures, two real servers on one
+database, and a shelf of 50,000 offcuts, from which a remake takes about 0.2 s.

@@ -60,5 +60,5 @@ test "each route needs a token, and the right role" {
 
 test "no request breaks a rule of the database's, or panics" (seed: request_search.Seed) {
   set_time_limit(5m)
-  request_search.run(with_server, seed, set_up_workers)
+  request_search.run(with_server, seed, set_up_workers, requests: 250)
 }

@@ -39,11 +39,13 @@ pub fn Rect.overlaps(self, other: Rect) -> Bool {
 }
 
 pub fn Rect.contains(self, inner: Rect) -> Bool {
-  claim if result {
-    every x: Mm, y: Mm {
-      if inner.has_spot(x, y) { @has_spot(x, y) }
-    }
+  claim result == every x: Mm, y: Mm {
+    if inner.has_spot(x, y) { @has_spot(x, y) }
   }
+
+  // If `inner` sticks out, then so does its nearest spot or its farthest.
+  prove inner.has_spot(inner.x, inner.y)
+  prove inner.has_spot(inner.x + inner.length - 0.001, inner.y + inner.width - 0.001)
 
   @x <= inner.x
     and inner.x + inner.length <= @x + @length

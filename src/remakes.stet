@@ -93,13 +93,11 @@ fn start_remake(_: SignedIn<Text>, edit tx: Tx, id: Id<Panels>) -> Created<Job> 
   Created(job(edit tx, remake))
 }
 
-// This only saves reading pieces that `replacement.pick` would pass over. The oldest come first, so
-// that they win a tie.
+// This only saves reading pieces that `replacement.pick` would pass over.
 fn shelved_like(edit tx: Tx, panel: Piece) -> List<Piece> {
   tx.all<Piece>("""
     select * from {pieces.rows()} as piece
     where status = 'shelved' and finish = {panel.wood.finish} and thickness = {panel.wood.thickness}
-    order by id
     """)
 }
 

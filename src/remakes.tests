@@ -31,6 +31,19 @@ test "a remake reserves the smallest sound offcut of the right wood" {
   })
 }
 
+test "of two offcuts with one area, the older is reserved, even if it's been put back" {
+  with_server(() => {
+    older = new_offcut("A", 900, 400)
+    _ = new_offcut("B", 600, 600)
+    panel = new_bad_panel("Galaga")
+    for _ in 0..2 {
+      job = shop.remake(panel)
+      expect job.int_at("piece.id") == older
+      expect admin().post("/remakes/{job.int_at("id")}/cancel", "").status() == 200
+    }
+  })
+}
+
 test "only a condemned panel is remade, and only once at a time" {
   with_server(() => {
     sound = new_panel(new_cabinet("Joust"), "side", new_offcut("A", 100, 100)).int_at("id")

@@ -50,7 +50,7 @@ fn can_replace(offcut: Piece, panel: Piece, patches: Patches) -> Bool {
     and not offcut.is_condemned(patches)
 }
 
-// The smallest of these pieces that the panel can be remade from, or the first of those that tie.
+// The smallest of these pieces that the panel can be remade from, or the oldest of those that tie.
 // `patches` has to have all of their sheets' defects.
 pub fn pick(offcuts: [Piece], panel: Piece, patches: Patches) -> Piece? {
   claim (result is none) == every offcut in offcuts { not would_do(offcut, panel, patches) }
@@ -58,6 +58,15 @@ pub fn pick(offcuts: [Piece], panel: Piece, patches: Patches) -> Piece? {
   claim if result is some(chosen) {
     every other in offcuts {
       if would_do(other, panel, patches) { face(chosen) <= face(other) }
+    }
+  }
+
+  // Ids are given out in order, so the lower is the older.
+  claim if result is some(chosen) {
+    every other in offcuts {
+      if would_do(other, panel, patches) and face(other) == face(chosen) {
+        chosen.id.value <= other.id.value
+      }
     }
   }
 
@@ -70,7 +79,7 @@ pub fn pick(offcuts: [Piece], panel: Piece, patches: Patches) -> Piece? {
 
   offcuts
     .filter(offcut => can_replace(offcut, panel, patches))
-    .min_by(offcut => area(blank_of(offcut)))
+    .min_by(offcut => (area(blank_of(offcut)), offcut.id.value))
 }
 
 // The size to saw an offcut down to, in the directions of the offcut's own sheet.

@@ -20,9 +20,10 @@ fn picked(offcuts: [Piece], patches: Patches = Map()) -> Int? {
   pick(offcuts, panel, patches).map(chosen => chosen.id.value)
 }
 
-test "the smallest by area is picked, and the first of a tie" {
+test "the smallest by area is picked, and the older of a tie, in any order" {
   expect picked([]) is none
   expect picked([offcut(1, 601, 1200), offcut(2, 900, 400), offcut(3, 600, 600)]) == 2
+  expect picked([offcut(3, 600, 600), offcut(2, 900, 400), offcut(1, 601, 1200)]) == 2
   expect picked([offcut(1, 599.999, 400), offcut(2, 600, 399.999), offcut(3, 600, 400)]) == 3
 }
 

@@ -42,6 +42,21 @@ pub fn under(pieces: [Piece], patch: Rect) -> List<Piece> {
 // The bad patches on some sheets. A sheet that isn't listed has none.
 pub type Patches = Map<Id<Sheets>, List<Rect>>
 
+pub data Patch is Row { sheet_id: Id<Sheets>, rect: Rect }
+
+pub fn by_sheet(found: [Patch]) -> Patches {
+  // No patch is lost, made up or moved to another sheet.
+  claim every patch: Patch { is_listed(result, patch) == found.has(patch) }
+
+  var patches: Patches = Map()
+  for patch in found { patches.get_or_insert(patch.sheet_id, []).push(patch.rect) }
+  patches
+}
+
+spec fn is_listed(patches: Patches, patch: Patch) -> Bool {
+  patches.get(patch.sheet_id) is some(on_sheet) and on_sheet.has(patch.rect)
+}
+
 pub spec fn Piece.is_sound(self, patches: Patches) -> Bool {
   on_sheet = patches.get(@sheet_id) else return true
   every patch in on_sheet { not @has_wood_in(patch) }

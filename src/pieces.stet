@@ -11,7 +11,7 @@ import server/verbs { Verbs }
 import ./access { Pieces, Sheets }
 import ./api { Paging }
 import ./geometry { Rect }
-import ./piece { Patches, Piece, Status }
+import ./piece { Patch, Patches, Piece, Status, by_sheet }
 
 pub fn add_routes(edit router: http.Router<Text>) {
   router.query("GET /pieces", list_pieces)
@@ -47,6 +47,8 @@ pub fn set_status(edit tx: Tx, id: Id<Pieces>, status: Status) {
 
 // Refuses a piece that isn't free for anyone to take.
 pub fn check_shelved(piece: Piece) {
+  claim succeeds == (piece.status == :shelved)
+
   fail match piece.status {
     :shelved => return
     :reserved => error.conflict("That piece is reserved for a remake.", code: "reserved")
@@ -56,17 +58,10 @@ pub fn check_shelved(piece: Piece) {
   }
 }
 
-data Patch is Row { sheet_id: Id<Sheets>, rect: Rect }
-
 // The bad patches on these pieces' sheets.
 pub fn patches_for(edit tx: Tx, pieces: [Piece]) -> Patches {
   sheet_ids = Set.of(pieces.map(piece => piece.sheet_id)).keys()
-  var patches: Patches = Map()
-  for patch in tx.all<Patch>("select * from {access.defects()} where sheet_id = any({sheet_ids})") {
-    patches.get_or_insert(patch.sheet_id, []).push(patch.rect)
-  }
-
-  patches
+  by_sheet(tx.all<Patch>("select * from {access.defects()} where sheet_id = any({sheet_ids})"))
 }
 
 // A piece as a reply shows it. Whether it's condemned isn't stored, so it can't be out of date.

@@ -189,5 +189,32 @@ pub Migrations is db.Schema {
             and d.y < piece.y + piece.width and piece.y < d.y + d.width)
         """,
     ),
+
+    // No wood appears or vanishes. Each child is a side of its cut, so if they lie in different
+    // places and there are as many as it has sides, then each side is saved exactly once.
+    db.step(
+      "one_piece_to_a_side",
+      "create unique index concurrently if not exists one_piece_to_a_side on piece (parent_id, x, y)",
+    ),
+    db_rules.always(
+      "every_side_is_saved",
+      "cut",
+      """
+        (first > 0)::int + (second > 0)::int
+          = (select count(*) from piece where parent_id = cut.piece_id)
+        """,
+    ),
+    db_rules.always(
+      "sheet_has_its_whole_piece",
+      "sheet",
+      """
+        exists (
+          select 1 from piece p
+          where p.sheet_id = sheet.id and p.parent_id is null
+            and (p.x, p.y, p.length, p.width) = (0, 0, sheet.length, sheet.width))
+        """,
+    ),
+    db_rules.on_delete("cut_is_kept", "cut", "false"),
+    db_rules.on_delete("piece_is_kept", "piece", "false"),
   ]
 }

@@ -43,6 +43,57 @@ test "the database refuses a family tree that no saw could make" {
   })
 }
 
+test "the database refuses a side that's saved twice, or not at all" {
+  with_server(() => {
+    _ = saw(new_sheet("A").int_at("piece_id"), "width", "400", "3", "817")
+    expect_refused(
+      "one_piece_to_a_side",
+      "insert into piece values (9, 1, 1, 'shelved', 0, 403, 2440, 817)",
+    )
+    expect_refused(
+      "every_side_is_saved",
+      """
+        with used as (update piece set status = 'cut_up' where id = 2),
+          side as (insert into piece values (9, 1, 2, 'shelved', 0, 0, 2440, 200))
+        insert into cut values (2, 'width', 200, 3, 197, 1)
+        """,
+    )
+  })
+}
+
+test "the database refuses a sheet whose whole piece is missing, or isn't the sheet" {
+  with_server(() => {
+    _ = new_sheet("A")
+    rule = "sheet_has_its_whole_piece"
+    expect_refused(rule, "insert into sheet values (9, 'B', 'oak', 18, 'along_width', 600, 400)")
+    expect_refused(rule, "update sheet set length = 2440.001")
+    expect_refused(rule, "update sheet set width = 1219.999")
+    expect_refused(rule, """
+      with added as (insert into sheet values (9, 'B', 'oak', 18, 'along_width', 600, 400))
+      insert into piece values (9, 9, null, 'shelved', 0, 1, 600, 400)
+      """)
+  })
+}
+
+test "the database refuses to forget a cut or a piece" {
+  with_server(() => {
+    _ = new_offcut("A", 700, 500)
+    expect_refused(
+      "cut_is_kept",
+      """
+        with side as (delete from piece where id = 2), undone as (delete from cut)
+        update piece set status = 'shelved' where id = 1
+        """,
+    )
+
+    _ = new_sheet("B")
+    expect_refused(
+      "piece_is_kept",
+      "with whole as (delete from piece where sheet_id = 2) delete from sheet where id = 2",
+    )
+  })
+}
+
 test "the database refuses to reserve a piece that isn't free" {
   with_server(() => {
     _ = new_offcut("A", 700, 500)  // Piece 2 is cut from piece 1.

@@ -216,5 +216,26 @@ pub Migrations is db.Schema {
     ),
     db_rules.on_delete("cut_is_kept", "cut", "false"),
     db_rules.on_delete("piece_is_kept", "piece", "false"),
+
+    // What's been recorded stays so, or a piece could come back into use, or cease to be condemned.
+    db_rules.on_update(
+      "discarded_piece_stays_so",
+      "piece",
+      "old.status <> 'discarded' or new.status = 'discarded'",
+    ),
+    db_rules.on_update(
+      "sheet_keeps_its_wood",
+      "sheet",
+      "(new.finish, new.thickness, new.grain) = (old.finish, old.thickness, old.grain)",
+    ),
+    db_rules.on_update(
+      "defect_never_moves",
+      "defect",
+      """
+        (new.sheet_id, new.x, new.y, new.length, new.width)
+          = (old.sheet_id, old.x, old.y, old.length, old.width)
+        """,
+    ),
+    db_rules.on_delete("defect_is_kept", "defect", "false"),
   ]
 }

@@ -123,3 +123,29 @@ test "the database refuses to leave a condemned piece reserved" {
     )
   })
 }
+
+test "the database refuses to bring back a piece that was thrown away" {
+  with_server(() => {
+    _ = shop.admin().post("/pieces/{new_offcut("A", 700, 500)}/discard", "")
+    rule = "discarded_piece_stays_so"
+    expect_refused(rule, "update piece set status = 'shelved' where id = 2")
+    expect_refused(rule, """
+      with used as (update piece set status = 'cut_up' where id = 2),
+        side as (insert into piece values (9, 1, 2, 'shelved', 0, 0, 697, 500))
+      insert into cut values (2, 'length', 697, 3, 0, 1)
+      """)
+  })
+}
+
+test "the database refuses to change a sheet's wood, or to clear a piece of its defect" {
+  with_server(() => {
+    _ = new_bad_panel("Galaga")
+    _ = new_sheet("A")
+    expect_refused("sheet_keeps_its_wood", "update sheet set finish = 'oak'")
+    expect_refused("sheet_keeps_its_wood", "update sheet set thickness = 12")
+    expect_refused("sheet_keeps_its_wood", "update sheet set grain = 'along_width'")
+    expect_refused("defect_never_moves", "update defect set x = 590")
+    expect_refused("defect_never_moves", "update defect set sheet_id = 2")
+    expect_refused("defect_is_kept", "delete from defect")
+  })
+}

@@ -237,5 +237,36 @@ pub Migrations is db.Schema {
         """,
     ),
     db_rules.on_delete("defect_is_kept", "defect", "false"),
+
+    // A replacement is an offcut of the panel's wood, which covers it with their grains in line,
+    // and it's the panel's very size once it's fitted. A rule from db_rules that spanned two sheets
+    // would make all of the shop's cuts take turns. This one needn't, since what it reads of a
+    // piece or a sheet never changes.
+    db.step(
+      "suits_its_panel",
+      """
+        create view blank as
+          select piece.*, finish, thickness,
+            case grain when 'along_length' then piece.length else piece.width end as along_grain,
+            case grain when 'along_length' then piece.width else piece.length end as across_grain
+          from piece join sheet on sheet.id = piece.sheet_id;
+
+        create function suits_its_panel() returns trigger language plpgsql as $$
+        begin
+          perform from blank offcut, blank bad
+          where offcut.id = new.new_piece_id and bad.id = new.old_piece_id
+            and offcut.parent_id is not null
+            and (offcut.finish, offcut.thickness) = (bad.finish, bad.thickness)
+            and offcut.along_grain >= bad.along_grain and offcut.across_grain >= bad.across_grain
+            and (new.status <> 'done'
+              or (offcut.along_grain, offcut.across_grain) = (bad.along_grain, bad.across_grain));
+          if not found then raise check_violation using constraint = tg_name; end if;
+          return null;
+        end $$;
+
+        create constraint trigger suits_its_panel after insert or update on remake
+          initially deferred for each row execute function suits_its_panel()
+        """,
+    ),
   ]
 }

@@ -149,3 +149,53 @@ test "the database refuses to change a sheet's wood, or to clear a piece of its 
     expect_refused("defect_is_kept", "delete from defect")
   })
 }
+
+test "the database refuses a replacement that doesn't suit its panel" {
+  with_server(() => {
+    _ = new_bad_panel("Galaga")  // Its piece is 1, and the unsuitable one is the last.
+    _ = match each(0..7) {
+      0 => new_offcut("oak", 700, 500, finish: "oak")
+      1 => new_offcut("thin", 700, 500, thickness: "17.999")
+      2 => new_offcut("short", 599, 900)
+      3 => new_offcut("narrow", 900, 399)
+      4 => new_offcut("only fits if turned", 400, 600)
+      5 => new_offcut("cross-grained", 600, 400, grain: "along_width")
+      else => new_sheet("uncut").int_at("piece_id")
+    }
+
+    expect_refused(
+      "suits_its_panel",
+      """
+        with taken as (
+          update piece set status = 'reserved' where id = (select max(id) from piece) returning id)
+        insert into remake select 9, 1, 'open', 1, id from taken
+        """,
+    )
+  })
+}
+
+test "the database refuses to keep too small a side, or to fit too large a piece" {
+  with_server(() => {
+    _ = new_offcut("A", 700, 400)
+    _ = shop.remake(new_bad_panel("Galaga"))  // Piece 2 is reserved to replace piece 3.
+    expect_refused(
+      "suits_its_panel",
+      """
+        with fitted as (update piece set status = 'fitted' where id = 2),
+          shelved as (update piece set status = 'shelved' where id = 3),
+          swapped as (update panel set piece_id = 2)
+        update remake set status = 'done'
+        """,
+    )
+
+    _ = shop.saw_for(1, "length", "600", "3", "97")  // The sides are 4 and 5.
+    expect_refused(
+      "suits_its_panel",
+      """
+        with shelved as (update piece set status = 'shelved' where id = 4),
+          taken as (update piece set status = 'reserved' where id = 5)
+        update remake set new_piece_id = 5
+        """,
+    )
+  })
+}

@@ -268,5 +268,55 @@ pub Migrations is db.Schema {
           initially deferred for each row execute function suits_its_panel()
         """,
     ),
+
+    // Nothing gets around that. A remake is measured against its panel's own piece, and finishing
+    // one is the only way to give the panel another.
+    db_rules.always(
+      "remake_is_of_its_panels_piece",
+      "remake",
+      "status <> 'open' or old_piece_id = (select piece_id from panel where id = remake.panel_id)",
+    ),
+    db_rules.on_insert("remake_begins_open", "remake", "new.status = 'open'"),
+    db_rules.on_update(
+      "only_open_remake_changes",
+      "remake",
+      """
+        old.status = 'open' and (new.panel_id, new.old_piece_id) = (old.panel_id, old.old_piece_id)
+        """,
+    ),
+    db_rules.on_update(
+      "done_remake_is_fitted",
+      "remake",
+      """
+        new.status <> 'done'
+          or new.new_piece_id = (select piece_id from panel where id = new.panel_id)
+        """,
+    ),
+    db_rules.on_update(
+      "panel_changes_by_a_remake",
+      "panel",
+      """
+        new.piece_id = old.piece_id or exists (
+          select 1 from remake r
+          where r.panel_id = new.id and r.status = 'done'
+            and r.old_piece_id = old.piece_id and r.new_piece_id = new.piece_id)
+        """,
+    ),
+    db_rules.on_delete("panel_is_kept", "panel", "false"),
+
+    // Only a sound piece goes into a cabinet, and only a condemned one comes out. So a piece that's
+    // been a panel is never a replacement.
+    db_rules.on_insert("piece_begins_unfitted", "piece", "new.status <> 'fitted'"),
+    db_rules.on_update(
+      "sound_in_and_condemned_out",
+      "piece",
+      """
+        (old.status = 'fitted') = (new.status = 'fitted') or (old.status = 'fitted') = exists (
+          select 1 from defect d
+          where d.sheet_id = new.sheet_id
+            and d.x < new.x + new.length and new.x < d.x + d.length
+            and d.y < new.y + new.width and new.y < d.y + d.width)
+        """,
+    ),
   ]
 }

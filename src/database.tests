@@ -199,3 +199,87 @@ test "the database refuses to keep too small a side, or to fit too large a piece
     )
   })
 }
+
+test "the database refuses to give a panel another piece, except by finishing its remake" {
+  with_server(() => {
+    _ = new_offcut("A", 600, 400)
+    _ = new_bad_panel("Galaga")  // Piece 2 would do to replace piece 3.
+    _ = new_bad_panel("Joust")
+    expect_refused(
+      "panel_changes_by_a_remake",
+      """
+        with fitted as (update piece set status = 'fitted' where id = 2),
+          shelved as (update piece set status = 'shelved' where id = 3)
+        update panel set piece_id = 2 where id = 1
+        """,
+    )
+    expect_refused(
+      "panel_is_kept",
+      "with gone as (delete from panel) update piece set status = 'shelved' where id in (3, 4)",
+    )
+    expect_refused("remake_begins_open", "insert into remake values (9, 1, 'done', 3, 2)")
+    expect_refused(
+      "remake_is_of_its_panels_piece",
+      """
+        with taken as (update piece set status = 'reserved' where id = 2)
+        insert into remake values (9, 1, 'open', 4, 2)
+        """,
+    )
+
+    _ = shop.remake(1)
+    expect_refused(
+      "done_remake_is_fitted",
+      """
+        with shelved as (update piece set status = 'shelved' where id = 2)
+        update remake set status = 'done'
+        """,
+    )
+    expect_refused("only_open_remake_changes", "update remake set panel_id = 2, old_piece_id = 4")
+
+    _ = shop.admin().post("/remakes/1/cancel", "")
+    expect_refused(
+      "only_open_remake_changes",
+      """
+        with taken as (update piece set status = 'reserved' where id = 2)
+        update remake set status = 'open'
+        """,
+    )
+  })
+}
+
+test "the database refuses to fit a condemned piece, or to take out a sound one" {
+  with_server(() => {
+    _ = new_offcut("A", 600, 400)
+    _ = shop.new_panel(shop.new_cabinet("Galaga"), "side", new_offcut("B", 600, 400))
+    expect_refused(
+      "sound_in_and_condemned_out",
+      """
+        do $$ begin
+          insert into remake values (9, 1, 'open', 4, 2);
+          update remake set status = 'done';
+          update panel set piece_id = 2;
+          update piece set status = 'fitted' where id = 2;
+          update piece set status = 'shelved' where id = 4;
+        end $$
+        """,
+    )
+
+    _ = shop.mark(1, "599.999", "390", "1")
+    expect_refused(
+      "sound_in_and_condemned_out",
+      """
+        with fitted as (update piece set status = 'fitted' where id = 2)
+        insert into panel values (9, 1, 'back', 2)
+        """,
+    )
+    expect_refused(
+      "piece_begins_unfitted",
+      """
+        with used as (update piece set status = 'cut_up' where id = 2),
+          sawn as (insert into cut values (2, 'width', 0, 3, 397, 1)),
+          side as (insert into piece values (9, 1, 2, 'fitted', 0, 3, 600, 397))
+        insert into panel values (9, 1, 'back', 9)
+        """,
+    )
+  })
+}

@@ -283,3 +283,33 @@ test "the database refuses to fit a condemned piece, or to take out a sound one"
     )
   })
 }
+
+// A shop as the first release could leave it. Piece 3 was thrown away, and one panel has been
+// remade from piece 4. The other's remake has reserved piece 7, whose grain runs the other way.
+const old_shop: Sql = """
+  do $$ begin
+    insert into sheet values
+      (1, 'A', 'birch', 18, 'along_length', 703, 400),
+      (2, 'B', 'birch', 18, 'along_length', 600, 400),
+      (3, 'C', 'birch', 18, 'along_width', 400, 603),
+      (4, 'D', 'birch', 18, 'along_length', 600, 400);
+    insert into piece values
+      (1, 1, null, 'cut_up', 0, 0, 703, 400), (2, 2, null, 'shelved', 0, 0, 600, 400),
+      (3, 1, 1, 'discarded', 0, 0, 100, 400), (4, 1, 1, 'fitted', 103, 0, 600, 400),
+      (5, 3, null, 'cut_up', 0, 0, 400, 603), (6, 4, null, 'fitted', 0, 0, 600, 400),
+      (7, 3, 5, 'reserved', 0, 3, 400, 600);
+    insert into cut values (1, 'length', 100, 3, 600, 1), (5, 'width', 0, 3, 600, 1);
+    insert into cabinet values (1, 'Galaga');
+    insert into panel values (1, 1, 'left', 4), (2, 1, 'right', 6);
+    insert into defect values (1, 2, 0, 0, 5, 5, '', 1), (2, 4, 0, 0, 5, 5, '', 1);
+    insert into remake values (1, 1, 'done', 2, 4), (2, 2, 'open', 6, 7);
+  end $$
+  """
+
+test "a shop that was recorded before the later rules can take them on, and finish its remake" {
+  first_release = Migrations.steps[..19]  // up to reserved_piece_is_sound
+  test_db.run(main.main, first_release, inserts: [old_shop], () => {
+    expect shop.admin().post("/remakes/2/finish", "").text_at("status") == "done"
+    expect_refused("discarded_piece_stays_so", "update piece set status = 'shelved' where id = 3")
+  })
+}

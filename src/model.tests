@@ -1,24 +1,47 @@
 // Works a shop at random, beside a plain model that's written from the spec and shares no code with
-// the server. In the model, a piece is a list of square millimeters, and a cut deals them out.
+// the server. In the model, a piece is a list of square cells, and a cut deals them out.
+import json
 import random { Rng }
 import server/scenarios { Reply }
 import ./shop { admin }
 
 data Cell { sheet: Int, x: Int, y: Int }
-data Board { cells: List<Cell>, finish: Text, has_grain_along_x: Bool, is_offcut: Bool }
 data Job { id: Int, panel: Int, piece: Int }
+data Panel { cabinet: Int, piece: Int }
+data Defect { id: Int, cells: List<Cell>, spoiled_jobs: List<Int> }
+
+// A blade takes out `kerf` lines of cells, after the `first` lines and before the `second`.
+data Stroke { is_x: Bool, first: Int, kerf: Int, second: Int }
+
+data Board {
+  cells: List<Cell>,
+  finish: Text,
+  thickness: Text,
+  has_grain_along_x: Bool,
+  history: List<Text> = [],  // a line for each cut that led to it
+}
 
 pub type Model {
   rng: Rng,
+  cell_size: Int,  // in thousandths of a millimeter
   sheets: Int = 0,
+  cabinets: List<Int> = [],
   boards: Map<Int, Board> = Map(),  // by piece id, until it's cut up
-  bad_cells: Set<Cell> = Set(),
-  panels: Map<Int, Int> = Map(),  // each one's piece
+  defects: List<Defect> = [],
+  panels: Map<Int, Panel> = Map(),
   jobs: List<Job> = [],
   pub readonly outcomes: Set<Text> = Set(),  // so that a test can tell what it has reached
 }
 
-pub fn Model.new(seed: Int) -> Model { Model { rng: random.new(seed) } }
+// A cell is anything from the least that can be measured to a twelfth of the largest sheet.
+pub fn Model.new(seed: Int) -> Model {
+  Model { rng: random.new(seed), cell_size: [1, 1_000, 3_175, 8_333_333][seed % 4] }
+}
+
+fn Model.mm(self, cells: Int) -> Text {
+  size = cells * @cell_size
+  "{size / 1_000}.{(size % 1_000).zero_pad(3)}".without_trailing_zeros()
+}
 
 fn cells_in(sheet: Int, x: Int, y: Int, length: Int, width: Int) -> List<Cell> {
   List.filled_by(length * width, i => Cell { sheet, x: x + i % length, y: y + i / length })
@@ -28,23 +51,31 @@ fn Board.lines(self, is_x: Bool) -> List<Int> {
   Set.of(@cells.map(cell => if is_x { cell.x } else { cell.y })).keys().sorted()
 }
 
-fn Board.place(self) -> Text {
-  (xs, ys) = (@lines(true), @lines(false))
-  "{xs.size}x{ys.size} at {xs[0]},{ys[0]}"
+fn Model.place(self, id: Int) -> Text {
+  (xs, ys) = (@board(id).lines(true), @board(id).lines(false))
+  "{@mm(xs.size)}x{@mm(ys.size)} at {@mm(xs[0])},{@mm(ys[0])}"
 }
+
+fn Board.has_any(self, cells: [Cell]) -> Bool { @cells.any(cell => cells.has(cell)) }
 
 fn Board.covers(self, panel: Board) -> Bool {
   @finish == panel.finish
+    and @thickness == panel.thickness
     and @lines(@has_grain_along_x).size >= panel.lines(panel.has_grain_along_x).size
     and @lines(not @has_grain_along_x).size >= panel.lines(not panel.has_grain_along_x).size
 }
 
 fn Model.board(self, id: Int) -> Board { @boards.get(id) else panic("it hasn't been cut up") }
-fn Model.piece_of(self, panel: Int) -> Int { @panels.get(panel) else panic("panels stay") }
-fn Model.is_bad(self, id: Int) -> Bool { @board(id).cells.any(cell => @bad_cells.has(cell)) }
+fn Model.panel(self, id: Int) -> Panel { @panels.get(id) else panic("panels stay") }
+fn Model.piece_of(self, panel: Int) -> Int { @panel(panel).piece }
+
+fn Model.is_bad(self, id: Int) -> Bool {
+  board = @board(id)
+  @defects.any(defect => board.has_any(defect.cells))
+}
 
 fn Model.status(self, id: Int) -> Str {
-  if @panels.values().has(id) { return "fitted" }
+  if @panels.values().any(panel => panel.piece == id) { return "fitted" }
   if @jobs.any(job => job.piece == id) { "reserved" } else { "shelved" }
 }
 
@@ -52,37 +83,72 @@ fn Model.any_piece(edit self) -> Int { @boards.keys()[@rng.below(@boards.size)] 
 
 fn Model.add_sheet(edit self) {
   @sheets += 1
-  finish = if @rng.below(4) == 0 { "oak" } else { "birch" }
+  finish = if @rng.below(5) == 0 { "oak" } else { "birch" }
+  thickness = if @rng.below(5) == 0 { "12" } else { "18" }
   has_grain_along_x = @rng.below(2) == 0
   grain = if has_grain_along_x { "along_length" } else { "along_width" }
-  id = shop.new_sheet("S{@sheets}", "12", "9", finish, grain: grain).int_at("piece_id")
-  cells = cells_in(@sheets, 0, 0, 12, 9)
-  @boards[id] = Board { cells, finish, has_grain_along_x, is_offcut: false }
+  id = shop.new_sheet("S{@sheets}", @mm(12), @mm(9), finish, thickness, grain).int_at("piece_id")
+  @boards[id] = Board {
+    cells: cells_in(@sheets, 0, 0, 12, 9),
+    finish,
+    thickness,
+    has_grain_along_x,
+  }
 }
 
-// What lies on each side of a blade that takes out one line of cells.
-fn Board.sides(self, is_x: Bool, line: Int) -> List<Board> {
-  [-1, 1].map(side => Board {
-    ..copy self,
-    cells: @cells.filter(cell => (if is_x { cell.x - line } else { cell.y - line }).sign() == side),
-    is_offcut: true,
+fn Model.any_stroke(edit self, id: Int) -> Stroke {
+  is_x = @rng.below(2) == 0
+  size = @board(id).lines(is_x).size
+  first = @rng.below(size)
+  kerf = min([1, 1, 2, 3][@rng.below(4)], size - first)
+  Stroke { is_x, first, kerf, second: size - first - kerf }
+}
+
+fn Stroke.dimension(self) -> Str {
+  if @is_x { "length" } else { "width" }
+}
+
+// What would lie on each side of the blade. A side may have no cells.
+fn Model.sides(self, id: Int, stroke: Stroke) -> List<Board> {
+  board = @board(id)
+  lines = board.lines(stroke.is_x)
+  sizes = [stroke.first, stroke.kerf, stroke.second].map(cells => @mm(cells)).join(" + ")
+  [lines.first_items(stroke.first), lines.last_items(stroke.second)].map(kept => Board {
+    ..copy board,
+    cells: board.cells.filter(cell => kept.has(if stroke.is_x { cell.x } else { cell.y })),
+    history: board.history + ["{id}: {@place(id)}, {stroke.dimension()} {sizes}"],
   })
 }
 
 fn Model.cut(edit self) {
-  (id, is_x) = (@any_piece(), @rng.below(2) == 0)
-  lines = @board(id).lines(is_x)
-  at = @rng.below(lines.size)
-  dimension = if is_x { "length" } else { "width" }
-  reply = shop.saw(id, dimension, "{at}", "1", "{lines.size - at - 1}")
+  id = @any_piece()
+  stroke = @any_stroke(id)
+  reply = shop.saw(id, stroke.dimension(), @mm(stroke.first), @mm(stroke.kerf), @mm(stroke.second))
   if @status(id) != "shelved" { return @expect_refusal(reply, "409 {@status(id)}") }
-  if lines.size == 1 { return @expect_refusal(reply, "422 leaves_nothing") }
+  if stroke.first + stroke.second == 0 { return @expect_refusal(reply, "422 leaves_nothing") }
 
-  for i, side in @board(id).sides(is_x, lines[at]) {
-    if not side.cells.is_empty() { @boards[reply.int_at("{["first", "second"][i]}.id")] = side }
-  }
-
+  sides = @sides(id, stroke)
   @boards.retain((each, _) => each != id)
+  for i, name in ["first", "second"] {
+    if sides[i].cells.is_empty() {
+      expect reply.json_at(name) == "null"
+    } else {
+      @add_side(reply, name, sides[i])
+    }
+  }
+}
+
+fn Model.add_side(edit self, reply: Reply, path: Str, take side: Board) {
+  id = reply.int_at("{path}.id")
+  expect not @boards.has(id)
+  @boards[id] = side
+  @expect_piece(reply, path, id)
+}
+
+fn Model.expect_piece(self, reply: Reply, path: Str, id: Int) {
+  expect shop.place(reply, "{path}.rect") == @place(id)
+  expect reply.text_at("{path}.status") == @status(id)
+  expect reply.json_at("{path}.is_condemned") == "{@is_bad(id)}"
 }
 
 fn Model.expect_refusal(edit self, reply: Reply, wanted: Str) {
@@ -90,13 +156,13 @@ fn Model.expect_refusal(edit self, reply: Reply, wanted: Str) {
   @outcomes.add(wanted)
 }
 
-fn Model.fit(edit self, cabinet: Int) {
-  id = @any_piece()
+fn Model.fit(edit self) {
+  (id, cabinet) = (@any_piece(), @cabinets[@rng.below(@cabinets.size)])
   if @board(id).cells.size > 40 { return }  // Large panels would leave nothing to remake them from.
   reply = shop.new_panel(cabinet, "panel {@panels.size}", id)
   if @status(id) != "shelved" { return @expect_refusal(reply, "409 {@status(id)}") }
   if @is_bad(id) { return @expect_refusal(reply, "409 condemned") }
-  @panels[reply.int_at("id")] = id
+  @panels[reply.int_at("id")] = Panel { cabinet, piece: id }
 }
 
 fn ids(reply: Reply, path: Str) -> List<Int> {
@@ -105,7 +171,7 @@ fn ids(reply: Reply, path: Str) -> List<Int> {
 
 fn Model.mark(edit self) {
   // Half of the defects are aimed at a piece that somebody depends on.
-  used = @panels.values() + @jobs.map(job => job.piece)
+  used = @panels.values().map(panel => panel.piece) + @jobs.map(job => job.piece)
   id = if not used.is_empty() and @rng.below(2) == 0 {
     used[@rng.below(used.size)]
   } else {
@@ -114,21 +180,30 @@ fn Model.mark(edit self) {
 
   cells = copy @board(id).cells
   Cell { sheet, x, y } = cells[@rng.below(cells.size)]
-  (length, width) = (min(1 + @rng.below(3), 12 - x), min(1 + @rng.below(3), 9 - y))
+  (length, width) = (min(1 + @rng.below(5), 12 - x), min(1 + @rng.below(4), 9 - y))
   patch = cells_in(sheet, x, y, length, width)
-  hit = @boards.filter_map((each, board) => if board.cells.any(cell => patch.has(cell)) {
-    each
-  } else {
-    none
-  })
+  report = shop.mark(sheet, @mm(x), @mm(y), @mm(length), @mm(width))
 
-  report = shop.mark(sheet, "{x}", "{y}", "{length}", "{width}")
-  expect ids(report, "panels") == @panels.keys().filter(panel => hit.has(@piece_of(panel)))
-  spoiled = @jobs.filter(job => hit.has(job.piece)).map(job => job.id)
-  expect ids(report, "spoiled_remakes") == spoiled
-  if not spoiled.is_empty() { @outcomes.add("spoiled") }
-  @jobs.retain(job => not spoiled.has(job.id))
-  @bad_cells.extend(patch)
+  spoiled_jobs = @jobs.filter(job => @board(job.piece).has_any(patch)).map(job => job.id)
+  if not spoiled_jobs.is_empty() { @outcomes.add("spoiled") }
+  @jobs.retain(job => not spoiled_jobs.has(job.id))
+
+  defect = Defect { id: report.int_at("defect.id"), cells: patch, spoiled_jobs }
+  @expect_report(report, defect)
+  @defects.push(defect)
+}
+
+fn Model.expect_report(edit self, report: Reply, defect: Defect) {
+  hit = @boards.keys().filter(id => @board(id).has_any(defect.cells)).sorted()
+  panels = @panels.keys().filter(panel => hit.has(@piece_of(panel)))
+  cabinets = @cabinets.filter(id => panels.any(panel => @panel(panel).cabinet == id))
+  offcuts = hit.filter(id => @status(id) == "shelved")
+
+  expect ids(report, "panels") == panels
+  expect ids(report, "cabinets") == cabinets
+  expect report.json_at("offcut_ids") == json.encode(offcuts)
+  expect ids(report, "spoiled_remakes") == defect.spoiled_jobs
+  if cabinets.size > 1 { @outcomes.add("several cabinets") }
 }
 
 fn Model.remake(edit self) {
@@ -140,7 +215,7 @@ fn Model.remake(edit self) {
 
   usable = @boards.keys().filter(id => {
     @status(id) == "shelved"
-      and @board(id).is_offcut
+      and not @board(id).history.is_empty()
       and not @is_bad(id)
       and @board(id).covers(@board(@piece_of(panel)))
   })
@@ -160,39 +235,51 @@ fn Model.work(edit self) {
     needed = panel.lines(is_x == (board.has_grain_along_x == panel.has_grain_along_x)).size
     if lines.size == needed { continue }
 
-    dimension = if is_x { "length" } else { "width" }
-    reply = shop.saw_for(job.id, dimension, "{needed}", "1", "{lines.size - needed - 1}")
-    sides = board.sides(is_x, lines[needed])
+    stroke = Stroke { is_x, first: needed, kerf: 1, second: lines.size - needed - 1 }
+    reply = shop.saw_for(job.id, stroke.dimension(), @mm(needed), @mm(1), @mm(stroke.second))
+    sides = @sides(job.piece, stroke)
     @boards.retain((each, _) => each != job.piece)
     @jobs[0].piece = reply.int_at("piece.id")
-    @boards[reply.int_at("piece.id")] = sides[0]
-    if not sides[1].cells.is_empty() { @boards[reply.int_at("leftover.id")] = sides[1] }
+    @add_side(reply, "piece", sides[0])
+    if not sides[1].cells.is_empty() { @add_side(reply, "leftover", sides[1]) }
     return
   }
 
   expect admin().post("/remakes/{job.id}/finish", "").status() == 200
-  @panels[job.panel] = job.piece
+  @panels[job.panel] = Panel { ..@panel(job.panel), piece: job.piece }
   _ = @jobs.remove(0)
   @outcomes.add("done")
 }
 
+fn Model.expect_ancestry(self, id: Int) {
+  reply = admin().get("/pieces/{id}/ancestry")
+  history = List.filled_by(reply.int_at("ancestors.size"), i => {
+    at = "ancestors.{i}"
+    sizes = ["first", "kerf", "second"]
+      .map(name => reply.json_at("{at}.cut.{name}").without_trailing_zeros())
+      .join(" + ")
+    dimension = reply.text_at("{at}.cut.dimension")
+    "{reply.int_at("{at}.id")}: {shop.place(reply, "{at}.rect")}, {dimension} {sizes}"
+  })
+
+  expect history == @board(id).history
+  expect reply.text_at("sheet.label") == "S{@board(id).cells[0].sheet}"
+  @expect_piece(reply, "piece", id)
+}
+
 pub fn Model.run(edit self, steps: Int) {
-  cabinet = shop.new_cabinet("Galaga")
+  @cabinets = ["Galaga", "Joust", "Tron"].map(name => shop.new_cabinet(name))
   for step in 0..steps {
     if step % 25 == 0 { @add_sheet() }
     match @rng.below(20) {
       0..=6 => @cut()
-      7..=10 => @fit(cabinet)
+      7..=10 => @fit()
       11..=12 => @mark()
       13..=17 => @remake()
       else => @work()
     }
   }
 
-  for id, board in @boards {
-    piece = admin().get("/pieces/{id}")
-    expect shop.place(piece) == board.place()
-    expect piece.text_at("status") == @status(id)
-    expect piece.json_at("is_condemned") == "{@is_bad(id)}"
-  }
+  for id in @boards.keys() { @expect_ancestry(id) }
+  for defect in copy @defects { @expect_report(admin().get("/defects/{defect.id}"), defect) }
 }

@@ -24,11 +24,35 @@ test "only a manager hands out tokens, and a new token ends the last one" {
 
 test "the server agrees with a plain model of the shop" {
   set_time_limit(5m)
-  var model = Model(each(1..=6))
-  with_server(() => model.run(300))
+  var reached = Set<Text>()
+  for seed in 1..=8 {
+    var model = Model(seed)
+    with_server(() => model.run(400))
 
-  // A run that reached none of these would show little.
-  for outcome in ["done", "409 no_offcut", "409 condemned"] { expect model.outcomes.has(outcome) }
+    // A run that reached none of these would show little.
+    for outcome in ["done", "409 no_offcut", "409 condemned"] { expect model.outcomes.has(outcome) }
+    reached.add_all(model.outcomes)
+  }
+
+  // These are rarer, so it's enough that some run reaches each.
+  for outcome in [
+    "canceled",
+    "spoiled",
+    "a tie",
+    "several cabinets",
+    "kept the near side of 1",
+    "kept the far side of 1",
+    "kept the near side of 2",
+    "kept the far side of 2",
+    "409 too_small",
+    "409 not_cut_to_size",
+    "409 remake_closed",
+    "409 discarded",
+    "409 reserved",
+    "409 fitted",
+  ] {
+    expect reached.has(outcome)
+  }
 }
 
 // Leaves an open remake and a spare offcut, so that each route has something to work on.

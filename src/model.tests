@@ -29,7 +29,9 @@ pub type Model {
   boards: Map<Int, Board> = Map(),  // by piece id, until it's cut up
   defects: List<Defect> = [],
   panels: Map<Int, Panel> = Map(),
-  jobs: List<Job> = [],
+  discarded: Set<Int> = Set(),
+  jobs: List<Job> = [],                      // the open remakes
+  closed_jobs: Map<Int, Text> = Map(),       // how each of the others ended
   pub readonly outcomes: Set<Text> = Set(),  // so that a test can tell what it has reached
 }
 
@@ -75,6 +77,7 @@ fn Model.is_bad(self, id: Int) -> Bool {
 }
 
 fn Model.status(self, id: Int) -> Str {
+  if @discarded.has(id) { return "discarded" }
   if @panels.values().any(panel => panel.piece == id) { return "fitted" }
   if @jobs.any(job => job.piece == id) { "reserved" } else { "shelved" }
 }
@@ -165,6 +168,14 @@ fn Model.fit(edit self) {
   @panels[reply.int_at("id")] = Panel { cabinet, piece: id }
 }
 
+fn Model.discard(edit self) {
+  id = @any_piece()
+  reply = admin().post("/pieces/{id}/discard", "")
+  if @status(id) != "shelved" { return @expect_refusal(reply, "409 {@status(id)}") }
+  expect reply.status() == 204
+  _ = @discarded.add(id)
+}
+
 fn ids(reply: Reply, path: Str) -> List<Int> {
   List.filled_by(reply.int_at("{path}.size"), i => reply.int_at("{path}.{i}.id"))
 }
@@ -185,8 +196,7 @@ fn Model.mark(edit self) {
   report = shop.mark(sheet, @mm(x), @mm(y), @mm(length), @mm(width))
 
   spoiled_jobs = @jobs.filter(job => @board(job.piece).has_any(patch)).map(job => job.id)
-  if not spoiled_jobs.is_empty() { @outcomes.add("spoiled") }
-  @jobs.retain(job => not spoiled_jobs.has(job.id))
+  for job_id in spoiled_jobs { @close(job_id, "spoiled") }
 
   defect = Defect { id: report.int_at("defect.id"), cells: patch, spoiled_jobs }
   @expect_report(report, defect)
@@ -223,32 +233,117 @@ fn Model.remake(edit self) {
   piece = usable.min_by(id => (@board(id).cells.size, id))
     else return @expect_refusal(reply, "409 no_offcut")
   expect reply.int_at("piece.id") == piece
-  @jobs.push(Job { id: reply.int_at("id"), panel, piece })
-}
-
-// Takes the oldest remake one step on: a cut if its piece is too large, or else the fitting.
-fn Model.work(edit self) {
-  job = copy (@jobs.first() else return)
-  (board, panel) = (copy @board(job.piece), copy @board(@piece_of(job.panel)))
-  for is_x in [true, false] {
-    lines = board.lines(is_x)
-    needed = panel.lines(is_x == (board.has_grain_along_x == panel.has_grain_along_x)).size
-    if lines.size == needed { continue }
-
-    stroke = Stroke { is_x, first: needed, kerf: 1, second: lines.size - needed - 1 }
-    reply = shop.saw_for(job.id, stroke.dimension(), @mm(needed), @mm(1), @mm(stroke.second))
-    sides = @sides(job.piece, stroke)
-    @boards.retain((each, _) => each != job.piece)
-    @jobs[0].piece = reply.int_at("piece.id")
-    @add_side(reply, "piece", sides[0])
-    if not sides[1].cells.is_empty() { @add_side(reply, "leftover", sides[1]) }
-    return
+  if usable.count(id => @board(id).cells.size == @board(piece).cells.size) > 1 {
+    @outcomes.add("a tie")
   }
 
-  expect admin().post("/remakes/{job.id}/finish", "").status() == 200
+  job = Job { id: reply.int_at("id"), panel, piece }
+  @jobs.push(job)
+  @expect_piece(reply, "piece", piece)
+  expect reply.json_at("cut_to.length").without_trailing_zeros() == @mm(@needed(job, true))
+  expect reply.json_at("cut_to.width").without_trailing_zeros() == @mm(@needed(job, false))
+}
+
+// How many lines of the reserved piece the panel takes, with their grains in line.
+fn Model.needed(self, job: Job, is_x: Bool) -> Int {
+  (board, panel) = (@board(job.piece), @board(@piece_of(job.panel)))
+  panel.lines(is_x == (board.has_grain_along_x == panel.has_grain_along_x)).size
+}
+
+fn Model.close(edit self, job_id: Int, status: Str) {
+  @jobs.retain(job => job.id != job_id)
+  @closed_jobs[job_id] = status
+  @outcomes.add(status)
+}
+
+// Mostly takes a remake one step on, and sometimes saws at random, hurries or gives up.
+fn Model.work(edit self) {
+  if @jobs.is_empty() { return }
+  job = @jobs[@rng.below(@jobs.size)]
+  match @rng.below(10) {
+    0 => @cancel(job)
+    1 => @finish(job)
+    2..=3 => @cut_for(job, @any_stroke(job.piece))
+    else => if @useful_stroke(job) is some(stroke) { @cut_for(job, stroke) } else { @finish(job) }
+  }
+}
+
+// A cut that leaves one side, the near or the far, just as the panel needs it.
+fn Model.useful_stroke(edit self, job: Job) -> Stroke? {
+  for is_x in [true, false] {
+    needed = @needed(job, is_x)
+    spare = @board(job.piece).lines(is_x).size - needed
+    if spare == 0 { continue }
+
+    kerf = min(1 + @rng.below(2), spare)
+    (first, second) = if @rng.below(2) == 0 {
+      (needed, spare - kerf)
+    } else {
+      (spare - kerf, needed)
+    }
+
+    return Stroke { is_x, first, kerf, second }
+  }
+
+  none
+}
+
+fn Model.cut_for(edit self, job: Job, stroke: Stroke) {
+  reply = shop.saw_for(
+    job.id,
+    stroke.dimension(),
+    @mm(stroke.first),
+    @mm(stroke.kerf),
+    @mm(stroke.second),
+  )
+  if stroke.first + stroke.second == 0 { return @expect_refusal(reply, "422 leaves_nothing") }
+
+  sides = @sides(job.piece, stroke)
+  usable = [0, 1].filter(i => sides[i].covers(@board(@piece_of(job.panel))))
+  kept =
+    usable.min_by(i => (sides[i].cells.size, i)) else return @expect_refusal(reply, "409 too_small")
+  @outcomes.add("kept the {["near", "far"][kept]} side of {usable.size}")
+
+  @boards.retain((each, _) => each != job.piece)
+  for edit each in @jobs {
+    if each.id == job.id { each.piece = reply.int_at("piece.id") }
+  }
+
+  @add_side(reply, "piece", sides[kept])
+  if sides[1 - kept].cells.is_empty() {
+    expect not reply.contains("leftover")
+  } else {
+    @add_side(reply, "leftover", sides[1 - kept])
+  }
+}
+
+fn Model.finish(edit self, job: Job) {
+  reply = admin().post("/remakes/{job.id}/finish", "")
+  if @board(job.piece).cells.size > @board(@piece_of(job.panel)).cells.size {
+    return @expect_refusal(reply, "409 not_cut_to_size")
+  }
+
+  expect reply.status() == 200
   @panels[job.panel] = Panel { ..@panel(job.panel), piece: job.piece }
-  _ = @jobs.remove(0)
-  @outcomes.add("done")
+  @close(job.id, "done")
+}
+
+fn Model.cancel(edit self, job: Job) {
+  expect admin().post("/remakes/{job.id}/cancel", "").status() == 200
+  @close(job.id, "canceled")
+}
+
+// Somebody hasn't heard that a remake has ended, though its piece may be another's by now.
+fn Model.work_too_late(edit self) {
+  if @closed_jobs.is_empty() { return }
+  id = @closed_jobs.keys()[@rng.below(@closed_jobs.size)]
+  reply = match @rng.below(3) {
+    0 => admin().post("/remakes/{id}/finish", "")
+    1 => admin().post("/remakes/{id}/cancel", "")
+    else => shop.saw_for(id, "length", @mm(1), @mm(1), @mm(1))
+  }
+
+  @expect_refusal(reply, "409 remake_closed")
 }
 
 fn Model.expect_ancestry(self, id: Int) {
@@ -271,13 +366,27 @@ pub fn Model.run(edit self, steps: Int) {
   @cabinets = ["Galaga", "Joust", "Tron"].map(name => shop.new_cabinet(name))
   for step in 0..steps {
     if step % 25 == 0 { @add_sheet() }
-    match @rng.below(20) {
+    match @rng.below(24) {
       0..=6 => @cut()
       7..=10 => @fit()
       11..=12 => @mark()
       13..=17 => @remake()
-      else => @work()
+      18..=21 => @work()
+      22 => @discard()
+      else => @work_too_late()
     }
+  }
+
+  for id, panel in @panels {
+    expect admin().get("/panels/{id}").int_at("piece_id") == panel.piece
+  }
+
+  for id, status in @closed_jobs {
+    expect admin().get("/remakes/{id}").text_at("status") == status
+  }
+
+  for job in @jobs {
+    expect admin().get("/remakes/{job.id}").int_at("piece.id") == job.piece
   }
 
   for id in @boards.keys() { @expect_ancestry(id) }

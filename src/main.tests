@@ -55,15 +55,16 @@ test "the server agrees with a plain model of the shop" {
   }
 }
 
-// Leaves an open remake and a spare offcut, so that each route has something to work on.
+// Leaves a remake at each stage and a spare offcut, so that each route has something to work on.
+// The search can't guess sizes that add up, but it can replay this cut on the remake that's unsawn.
 fn set_up_workers(name: Str) -> Customer {
   (operator, inspector) =
     (hire("{name} operator", "operator"), hire("{name} inspector", "inspector"))
   _ = shop.new_offcut("{name} spare", 900, 900, finish: "oak")
-  for job in ["finished", "open"] {
+  for job in ["finished", "sawn", "unsawn"] {
     _ = shop.new_offcut("{name} {job} offcut", 700, 400)
     id = shop.remake(shop.new_bad_panel("{name} {job}")).int_at("id")
-    _ = shop.saw_for(id, "length", "600", "3", "97")
+    if job != "unsawn" { _ = shop.saw_for(id, "length", "600", "3", "97") }
     if job == "finished" { _ = admin().post("/remakes/{id}/finish", "") }
   }
 

@@ -1,4 +1,5 @@
 import keys { KeyChecks }
+import sim
 import tasks
 import server/scenarios
 import ./main { with_server }
@@ -170,14 +171,26 @@ test "a cut that would ruin a reserved offcut is refused until the remake is can
   })
 }
 
-test "whatever fails, a retried remake reserves one offcut" {
-  set_time_limit(5m)
+fn retry_a_remake(only: [sim.FaultKind] = sim.FaultKind.all, except: [sim.FaultKind] = []) {
   with_server(() => {
     (small, large) = (new_offcut("A", 700, 500), new_offcut("B", 800, 500))
     path = "/panels/{new_bad_panel("Galaga")}/remakes"
     client = admin().with_header("idempotency-key", "k")
-    _ = simulate(() => client.post(path, ""))
+    _ = simulate(only: only, except: except, () => client.post(path, ""))
     expect client.post(path, "").int_at("piece.id") == small
     expect status_of(small) == "reserved" and status_of(large) == "shelved"
   })
+}
+
+// One test can't try every single fault, so two share them out.
+const lost_calls: List<sim.FaultKind> = [:lost_request, :lost_reply, :silence]
+
+test "whichever call is lost, a retried remake reserves one offcut" {
+  set_time_limit(5m)
+  retry_a_remake(only: lost_calls)
+}
+
+test "whatever else fails, a retried remake reserves one offcut" {
+  set_time_limit(5m)
+  retry_a_remake(except: lost_calls)
 }

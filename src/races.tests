@@ -1,0 +1,92 @@
+// Two people reach for one offcut at once. What they're told, and what the shop is left with, has
+// to be just as if one of them had gone first.
+import keys { KeyChecks }
+import tasks
+import server/scenarios { Reply }
+import server/test_db
+import ./main { with_server }
+import ./shop { admin, new_bad_panel, new_offcut }
+
+with scenarios
+with Keys, KeyChecks = shop.test_keys()
+
+type Act = saw | fit | discard | mark | remake | saw_for_remake | finish | cancel
+
+// The offcut is piece 2, on sheet 1. It would do for either panel, and the first one's remake has
+// reserved it, if that's to be acted on.
+fn set_up(acts: [Act]) {
+  _ = new_offcut("A", if acts.has(:finish) { 600 } else { 700 }, 400)
+  for name in ["Galaga", "Joust"] { _ = new_bad_panel(name) }
+  if acts.any(act => act is :saw_for_remake | :finish | :cancel) { _ = shop.remake(1) }
+}
+
+fn Act.send(self) -> Text {
+  reply = match self {
+    :saw => shop.saw(2, "length", "97", "3", "600")
+    :fit => shop.new_panel(1, "back", 2)
+    :discard => admin().post("/pieces/2/discard", "")
+    :mark => shop.mark(1, "90", "0", "20")  // across the line of the cut
+    :remake => shop.remake(2)
+    :saw_for_remake => shop.saw_for(1, "length", "97", "3", "600")
+    :finish => admin().post("/remakes/1/finish", "")
+    :cancel => admin().post("/remakes/1/cancel", "")
+  }
+
+  if reply.status() >= 400 { return shop.refusal(reply) }
+  if self != :mark { return "{reply.status()}" }
+  ["panels", "offcut_ids", "spoiled_remakes"]
+    .map(list => "{reply.int_at("{list}.size")} {list}")
+    .join(", ")
+}
+
+// This has no ids of new rows, since a transaction that's run again skips some.
+data Outcome { replies: List<Text>, pieces: List<List<Text?>> }
+
+fn outcome(acts: [Act], send_both: fn() -> List<Text>) -> Outcome {
+  var seen = Outcome { replies: [], pieces: [] }
+  with_server(() => {
+    set_up(acts)
+    seen.replies = send_both()
+    seen.pieces = test_db.rows("""
+      select sheet_id, x, length, piece.status, panel.name, remake.panel_id, remake.status
+      from piece
+        left join panel on panel.piece_id = piece.id
+        left join remake on remake.new_piece_id = piece.id
+      order by 1, 2, 3, 4, 5, 6, 7
+      """)
+  })
+
+  seen
+}
+
+const rivals: List<(Act, Act)> = [
+  (:remake, :saw),
+  (:remake, :fit),
+  (:remake, :discard),
+  (:remake, :mark),
+  (:remake, :remake),
+  (:mark, :saw),
+  (:mark, :fit),
+  (:mark, :discard),
+  (:discard, :saw),
+  (:discard, :fit),
+  (:finish, :finish),
+  (:finish, :cancel),
+  (:finish, :mark),
+  (:cancel, :mark),
+  (:cancel, :remake),
+  (:saw_for_remake, :saw_for_remake),
+  (:saw_for_remake, :cancel),
+  (:saw_for_remake, :mark),
+]
+
+test "two acts at once end as if one had come first" {
+  set_time_limit(2m)
+  (one, other) = each(rivals)
+  acts = [one, other]
+  in_order = outcome(acts, () => acts.map(act => act.send()))
+  reversed = outcome(acts, () => acts.reversed().map(act => act.send()).reversed())
+  at_once = outcome(acts, () => simulate(only: [], () => tasks.map_index(2, i => acts[i].send())))
+  expect at_once == in_order or at_once == reversed
+  expect in_order != reversed  // or they aren't rivals
+}

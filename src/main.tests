@@ -1,4 +1,5 @@
 // These tests run the real server beside an empty database, on a simulated network and clock.
+import codec
 import server/access_test { Customer }
 import server/db { Schema }
 import server/request_search
@@ -19,6 +20,27 @@ test "only a manager hands out tokens, and a new token ends the last one" {
     expect ann.post("/accounts/2/token", "").status() == 403
     expect admin().post("/accounts/2/token", "").status() == 201
     expect ann.post("/sheets", "\{}").status() == 401
+  })
+}
+
+test "a token is shown once and never saved, even if its request has an idempotency key" {
+  with_server(() => {
+    _ = hire("ann", "inspector")
+    manager = admin().with_header("idempotency-key", "k")
+    tokens = List.filled_by(2, _ => manager.post("/accounts/2/token", "").text_at("token"))
+    expect tokens[0] != tokens[1]
+
+    // Every table, including the library's, with bytes shown as hex.
+    saved = test_db.rows("""
+      select query_to_xml(format('select t::text from %I t', tablename), false, false, '')
+      from pg_tables where schemaname = 'public'
+      """)
+      .map(table => table[0] else panic("even an empty table has its tags"))
+      .join("")
+    expect saved.contains("ann,inspector")
+    for token in tokens {
+      expect not saved.contains(token) and not saved.contains(codec.hex(token))
+    }
   })
 }
 
@@ -55,18 +77,28 @@ test "the server agrees with a plain model of the shop" {
   }
 }
 
-// Leaves a remake at each stage and a spare offcut, so that each route has something to work on.
-// The search can't guess sizes that add up, but it can replay this cut on the remake that's unsawn.
+// Leaves each route something to work on. The search can't guess sizes that add up, and can only
+// replay these cuts, so they have to fit other pieces and remakes than the ones they were made on.
 fn set_up_workers(name: Str) -> Customer {
   (operator, inspector) =
     (hire("{name} operator", "operator"), hire("{name} inspector", "inspector"))
-  _ = shop.new_offcut("{name} spare", 900, 900, finish: "oak")
-  for job in ["finished", "sawn", "unsawn"] {
+  _ = shop.saw(shop.new_offcut("{name} oak", 900, 400, finish: "oak"), "width", "200", "3", "197")
+
+  for job in ["canceled", "finished", "sawn", "unsawn", "also unsawn"] {
     _ = shop.new_offcut("{name} {job} offcut", 700, 400)
     id = shop.remake(shop.new_bad_panel("{name} {job}")).int_at("id")
-    if job != "unsawn" { _ = shop.saw_for(id, "length", "600", "3", "97") }
+    if job.ends_with("unsawn") { continue }
+
+    piece_id = shop.saw_for(id, "length", "600", "3", "97").int_at("piece.id")
     if job == "finished" { _ = admin().post("/remakes/{id}/finish", "") }
+    if job == "canceled" {
+      _ = admin().post("/remakes/{id}/cancel", "")
+      _ = admin().post("/pieces/{piece_id}/discard", "")
+    }
   }
+
+  _ = shop.new_offcut("{name} spare", 700, 400)
+  _ = new_sheet("{name} uncut", "703", "400")
 
   Customer {
     people: [admin(), inspector, operator],
@@ -75,12 +107,18 @@ fn set_up_workers(name: Str) -> Customer {
       (operator, "POST /accounts/*"),
       (inspector, "POST /accounts/*"),
     ],
+
+    // These cover routes that are added later too.
+    never_changes: [
+      ([operator], "select defect::text from defect"),
+      ([operator, inspector], "select account::text from account"),
+    ],
   }
 }
 
 test "each route needs a token, and the right role" {
   set_time_limit(5m)
-  access_test.run(with_server, set_up_workers, [:shared("/*")])
+  access_test.run(with_server, set_up_workers, [:shared("/*")], read_rows: test_db.rows)
 }
 
 test "no request breaks a rule of the database's, or panics" (seed: request_search.Seed) {

@@ -241,7 +241,7 @@ pub Migrations is db.Schema {
     // A replacement is an offcut of the panel's wood, which covers it with their grains in line,
     // and it's the panel's very size once it's fitted. A rule from db_rules that spanned two sheets
     // would make all of the shop's cuts take turns. This one needn't, since what it reads of a
-    // piece or a sheet never changes.
+    // piece or a sheet never changes. It fails with their code, which is a 500 and not a 400.
     db.step(
       "suits_its_panel",
       """
@@ -260,7 +260,7 @@ pub Migrations is db.Schema {
             and offcut.along_grain >= bad.along_grain and offcut.across_grain >= bad.across_grain
             and (new.status <> 'done'
               or (offcut.along_grain, offcut.across_grain) = (bad.along_grain, bad.across_grain));
-          if not found then raise check_violation using constraint = tg_name; end if;
+          if not found then raise sqlstate '23R01' using constraint = tg_name; end if;
           return null;
         end $$;
 

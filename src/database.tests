@@ -8,11 +8,13 @@ import ./shop { new_bad_panel, new_offcut, new_sheet, saw }
 with scenarios
 with Keys, KeyChecks = shop.test_keys()
 
-// Sends a statement as another program might, and expects this rule to be what refuses it.
-fn expect_refused(rule: Str, statement: Sql) {
+// Sends a statement as another program might, and expects this rule to be what refuses it. A
+// route that broke a rule has to get a 500, or the request search wouldn't notice.
+fn expect_refused(rule: Str, statement: Sql, status: Int = 500) {
   with db.Pool = db.new_pool(), db.Db = test_db.of_scene() {
     db.transaction(tx => tx.execute(db.unchecked(statement))) catch e {
       expect "{e.detail()}".contains(rule)
+      expect e.status == status
       return
     }
   }
@@ -49,6 +51,7 @@ test "the database refuses a side that's saved twice, or not at all" {
     expect_refused(
       "one_piece_to_a_side",
       "insert into piece values (9, 1, 1, 'shelved', 0, 403, 2440, 817)",
+      status: 409,  // as for any unique index
     )
     expect_refused(
       "every_side_is_saved",
@@ -99,7 +102,7 @@ test "the database refuses to reserve a piece that isn't free" {
     _ = new_offcut("A", 700, 500)  // Piece 2 is cut from piece 1.
     _ = shop.remake(new_bad_panel("Galaga"))
     _ = new_bad_panel("Joust")
-    expect_refused("reserved_once", "insert into remake values (9, 2, 'open', 4, 2)")
+    expect_refused("reserved_once", "insert into remake values (9, 2, 'open', 4, 2)", status: 409)
     expect_refused("reserved_piece_has_remake", "insert into remake values (9, 2, 'open', 4, 1)")
     expect_refused(
       "only_shelved_piece_is_reserved",

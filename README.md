@@ -76,22 +76,47 @@ token makes a new one. A 409 or a 422 has a `code`, such as `does_not_add_up`, `
 
 ## What's proved, and what isn't
 
-Proved, for every input:
+The numbers are those of the rules in NOTES.md.
+
+**Proved, for every input.** Each proof is about a calculation, and stops at the SQL: none says
+which rows are read or saved.
 
 - A cut's measurements are accepted exactly when its sides and the blade add up to the dimension
-  and leave some wood. Each side gets exactly the wood on its side of the blade.
-- A piece counts as condemned exactly when some of its own wood lies in one of the defects that
-  were read for its sheet.
+  and leave some wood. Each side gets exactly the wood on its side of the blade (1, 2).
+- A patch counts as lying on a sheet exactly when all of it does.
+- Each defect that's read stays with its own sheet, and a piece counts as condemned exactly when
+  some of its own wood lies in one of those (3).
+- The test of whether a piece is free to cut, fit or throw away passes exactly when it's shelved.
 - Among the pieces that were read, the replacement is the smallest by area that's a sound, shelved
-  offcut of the panel's finish and thickness, and covers the panel with their grains in line. None
-  is picked only if there's no such piece.
-- The size to cut a replacement to is the panel's own, with its grain the same way.
+  offcut of the panel's finish and thickness, and covers the panel with their grains in line. Of two
+  with the same area it's the older, going by their ids. None is picked only if there's no such
+  piece (4, 5, 6).
+- The size to cut a replacement to is the panel's own, with its grain the same way, and just that
+  size counts as cut to size.
 
-Checked by the database at each commit: a cut adds up; a piece is cut once; a child lies where its
-cut put it, and never moves; only a shelved piece is reserved, and for one remake; a reserved piece
-has no defect; and a piece is at most one panel.
+**Checked by the database at each commit,** whichever route or program wrote the rows. These aren't
+proved, so a route that broke one would fail and save nothing.
 
-Only tested: that the routes read the right pieces and defects and save the right results, naming a
-defect's panels and cabinets, the ancestry, the steps of a remake, roles and retries. The tests
-include a plain model of the shop, requests that race, injected failures, two real servers on one
-database, and a shelf of 50,000 offcuts, from which a remake takes about 0.2 s.
+- A sheet has one whole piece, of its own size. A cut adds up, and each of its sides is saved exactly
+  once, where the cut put it. A piece is cut once, and never moves (1, 2).
+- A cut, a piece, a panel or a defect is never deleted. A defect never moves, and a sheet's finish,
+  thickness and grain never change.
+- Only a shelved piece is reserved, and for one remake. A piece is at most one panel, a discarded
+  piece stays discarded, and only a condemned piece leaves a cabinet (4).
+- A piece has no defect while it's reserved, or when it's fitted. A replacement is an offcut of its
+  panel's finish and thickness that covers it with their grains in line, and it's fitted only at the
+  panel's size. A panel gets another piece only by finishing its remake (5).
+
+**Only tested.**
+
+- That a remake reads every offcut that could do, and so that no smaller one was missed (6).
+- That the right defects are read for a piece, and that a defect's report names every panel, cabinet
+  and offcut (3).
+- That a valid request is accepted, and that what's saved is what was sent.
+- The ancestry, which side of a remake's cut stays reserved, roles, retries, and that a token is
+  never saved.
+
+The tests compare the server with a plain model of the shop, and each of 18 races for one offcut
+with its two orders. They also search for a request that breaks a rule, retry a remake after every
+single fault that can be injected, run two real servers on one database, and fill a shelf with 50,000
+offcuts, from which a remake takes about 0.3 s.

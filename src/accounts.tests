@@ -1,0 +1,43 @@
+import keys { KeyChecks }
+import tasks
+import server/scenarios { Call, Reply, wait }
+import ./main { with_server }
+import ./shop { admin, hire, new_sheet }
+
+with scenarios
+with Keys, KeyChecks = shop.test_keys()
+
+// Sends a request whose headers arrive before a manager replaces the account's token, and whose
+// body ends after that.
+fn send_across_a_new_token(account_id: Int, slow: Call) -> Reply {
+  replies = tasks.map_index(2, i => {
+    if i == 0 { return slow.send() }
+    wait(1s)
+    admin().post("/accounts/{account_id}/token", "")
+  })
+
+  expect replies[1].status() == 201
+  replies[0]
+}
+
+test "a manager whose token is replaced can't get another with a request that they had begun" {
+  with_server(() => {
+    ann = hire("ann", "manager").with_slow_body(2s)
+    reply = send_across_a_new_token(2, ann.new_request("POST", "/accounts/2/token", "\{      }"))
+    expect reply.status() == 401
+  })
+}
+
+test "an inspector whose token is replaced can't finish marking a defect, but another can" {
+  with_server(() => {
+    _ = new_sheet("A")
+    body = `{"rect": {"x": 0, "y": 0, "length": 2440, "width": 1220}}`
+    [ann, bo] = ["ann", "bo"].map(name => {
+      hire(name, "inspector").with_slow_body(2s).new_request("POST", "/sheets/1/defects", body)
+    }) else panic("there are two")
+
+    expect send_across_a_new_token(2, ann).status() == 401
+    expect admin().get("/sheets/1/defects").json_at("items") == "[]"
+    expect send_across_a_new_token(2, bo).status() == 201
+  })
+}

@@ -1,6 +1,6 @@
 import keys { KeyChecks }
 import tasks
-import server/scenarios { Call, Reply, wait }
+import server/scenarios { Call, Reply, fill_in_path, served_routes, wait }
 import ./main { with_server }
 import ./shop { admin, hire, new_sheet }
 
@@ -39,5 +39,19 @@ test "an inspector whose token is replaced can't finish marking a defect, but an
     expect send_across_a_new_token(2, ann).status() == 401
     expect admin().get("/sheets/1/defects").json_at("items") == "[]"
     expect send_across_a_new_token(2, bo).status() == 201
+  })
+}
+
+// This covers routes that are added later too.
+test "every route refuses a token that's replaced while its request is arriving" {
+  with_server(() => {
+    routes = served_routes().filter(((_, pattern)) => pattern != "/healthz")
+    expect not routes.is_empty()
+    for i, (method, pattern) in routes {
+      path = fill_in_path(pattern, ["1"])[0]
+      slow = hire("ann", "manager").with_slow_body(2s).new_request(method, path, "\{      }")
+      status = send_across_a_new_token(i + 2, slow).status()
+      expect "{method} {pattern}: {status}" == "{method} {pattern}: 401"
+    }
   })
 }

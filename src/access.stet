@@ -1,9 +1,11 @@
 // Who is calling, and which tables they may reach. A statement takes each table from this module.
 
+import error
 import json { Json }
 import keys
 import sql { Row }
 import server/auth
+import server/db { Tx }
 import server/http { SignedIn, Staff }
 import server/row_ids
 import server/tables
@@ -16,33 +18,75 @@ pub type Role = operator | inspector | manager
 pub Role is Json
 pub Role is Row
 
-// An inspector or a manager.
-pub type Inspector = verbs.HasRole<Text, 1>
-expect Int(Role.inspector) == 1
-
 // The first migration adds this account, which is a manager.
-const admin_id: Str = "1"
+const admin_id = 1
+
+// Whose token a request came with. The admin's is a setting, and every other is stored as its hash.
+pub type Bearer { account_id: Int, token_hash: [u8; 32]? }
+
+fn Bearer.name(self) -> Text { "{@account_id}" }
 
 data TokenOwner is Row { id: Int, role: Role }
 
-// The admin's token is a setting. Every other is stored, as its hash.
-pub fn sign_in(request: http.SignInRequest, admin_token: keys.Key) -> auth.SignIn<Text> {
+pub fn sign_in(request: http.SignInRequest, admin_token: keys.Key) -> auth.SignIn<Bearer> {
   proof = auth.verify_key("ADMIN_TOKEN", request.bearer(), admin_token) catch e {
     return auth.key_unavailable(e)
   }
 
   if proof is not none {
-    return auth.by_proof_lookup(proof, _ => :found(copy admin_id, Int(Role.manager)))
+    admin = Bearer { account_id: admin_id, token_hash: none }
+    return auth.by_proof_lookup_with_id(proof, _ => :found(admin, Int(Role.manager)), Bearer.name)
   }
 
-  auth.by_hash(request.bearer(), hash => {
-    owner = Accounts.whole().find_by_token<TokenOwner>("token_hash", hash) else return :unknown
-    :found("{owner.id}", Int(owner.role))
-  })
+  auth.by_hash_with_id(request.bearer(), find_bearer, Bearer.name)
 }
 
-pub fn account_id(caller: SignedIn<Text>) -> Int {
-  caller.id.to_int() else panic("sign_in names each caller by their account's id")
+fn find_bearer(take token_hash: [u8; 32]) -> auth.LookupResult<Bearer> {
+  owner = Accounts.whole().find_by_token<TokenOwner>("token_hash", token_hash) else return :unknown
+  :found(Bearer { account_id: owner.id, token_hash }, Int(owner.role))
+}
+
+// `sign_in` runs before a request's body has arrived, and its token may have been replaced since.
+// So each kind of caller is admitted by this, in the handler's own transaction.
+fn check_token(edit tx: Tx, caller: SignedIn<Bearer>) {
+  hash = caller.id.token_hash else return
+  if tx.one<Int>("select id from {Accounts.readable(caller.owner())} where token_hash = {hash}")
+      is none {
+    fail error.new(401, "That token has been replaced.")
+  }
+}
+
+// Anyone who has an account.
+pub check Worker { pub readonly account_id: Int }
+
+pub Worker is verbs.Caller<Bearer> {
+  checks = ["token"]
+  fn admit(take by: SignedIn<Bearer>, _given: (), edit tx: Tx) -> Worker {
+    check_token(edit tx, by)
+    Worker { account_id: by.id.account_id }
+  }
+}
+
+// An inspector or a manager.
+pub check Inspector { pub readonly account_id: Int }
+
+pub Inspector is verbs.Caller<Bearer> {
+  checks = ["token"]
+  role = Int(Role.inspector)
+  fn admit(take by: SignedIn<Bearer>, _given: (), edit tx: Tx) -> Inspector {
+    check_token(edit tx, by)
+    Inspector { account_id: by.id.account_id }
+  }
+}
+
+pub check Manager { staff: Staff<Bearer> }
+
+pub Manager is verbs.Caller<Bearer> {
+  checks = ["token"]
+  fn admit(take by: Staff<Bearer>, _given: (), edit tx: Tx) -> Manager {
+    check_token(edit tx, http.caller_of_staff(by))
+    Manager { staff: by }
+  }
 }
 
 // ## Tables
@@ -55,8 +99,8 @@ Accounts is tables.OfMember {
   member_column = "id"
 }
 
-pub fn accounts_for_staff(staff: Staff<Text>) -> sql.Writable<Accounts, sql.Everyone> {
-  Accounts.whole().for_staff(staff)
+pub fn accounts(manager: Manager) -> sql.Writable<Accounts, sql.Everyone> {
+  Accounts.whole().for_staff(manager.staff)
 }
 
 pub type Sheets {}

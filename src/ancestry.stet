@@ -2,15 +2,15 @@
 import json { Json }
 import sql { Row }
 import server/db { Tx }
-import server/http { SignedIn }
+import server/http
 import server/row_ids { Id }
 import server/verbs { Verbs }
-import ./access { Pieces }
+import ./access { Bearer, Pieces, Worker }
 import ./geometry { Cut, Rect }
 import ./pieces { Inspected }
 import ./sheets { Sheet }
 
-pub fn add_routes(edit router: http.Router<Text>) {
+pub fn add_routes(edit router: http.Router<Bearer>) {
   router.query("GET /pieces/:id/ancestry", show_ancestry)
 }
 
@@ -20,7 +20,7 @@ data Ancestor is Json, Row { id: Id<Pieces>, rect: Rect, cut: Cut, cut_by: Int, 
 // `ancestors` begins with the whole sheet, and ends with the piece's parent.
 data Ancestry is Json { sheet: Sheet, ancestors: List<Ancestor>, piece: Inspected }
 
-fn show_ancestry(_: SignedIn<Text>, edit tx: Tx, id: Id<Pieces>) -> Ancestry {
+fn show_ancestry(_: Worker, edit tx: Tx, id: Id<Pieces>) -> Ancestry {
   piece = pieces.get(edit tx, id)
 
   // A parent's id is always lower than its child's, so ids put the line in order.

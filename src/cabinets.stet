@@ -3,14 +3,14 @@ import error
 import json { Json }
 import sql { Row }
 import server/db { Page, Tx }
-import server/http { Created, SignedIn }
+import server/http { Created }
 import server/row_ids { Id }
 import server/verbs { Verbs }
-import ./access { Cabinets, Panels, Pieces }
+import ./access { Bearer, Cabinets, Panels, Pieces, Worker }
 import ./api { Name, Paging }
 import ./pieces
 
-pub fn add_routes(edit router: http.Router<Text>) {
+pub fn add_routes(edit router: http.Router<Bearer>) {
   router.change("POST /cabinets", add_cabinet)
   router.query("GET /cabinets", list_cabinets)
   router.change("POST /cabinets/:id/panels", add_panel)
@@ -38,7 +38,7 @@ pub fn get_panel(edit tx: Tx, id: Id<Panels>) -> Panel {
 
 data NewCabinet is Json { name: Name }
 
-fn add_cabinet(_: SignedIn<Text>, edit tx: Tx, new: NewCabinet) -> Created<Cabinet> {
+fn add_cabinet(_: Worker, edit tx: Tx, new: NewCabinet) -> Created<Cabinet> {
   cabinet = tx.execute_one<Cabinet>("""
     insert into {access.cabinets()} (name) values ({new.name})
     on conflict (name) do nothing returning *
@@ -48,13 +48,13 @@ fn add_cabinet(_: SignedIn<Text>, edit tx: Tx, new: NewCabinet) -> Created<Cabin
   Created(cabinet)
 }
 
-fn list_cabinets(_: SignedIn<Text>, edit tx: Tx, paging: Paging) -> Page<Cabinet> {
+fn list_cabinets(_: Worker, edit tx: Tx, paging: Paging) -> Page<Cabinet> {
   tx.page<Cabinet>(access.cabinets(), "id", paging.page())
 }
 
 data NewPanel is Json { name: Name, piece_id: Id<Pieces> }
 
-fn add_panel(_: SignedIn<Text>, edit tx: Tx, id: Id<Cabinets>, new: NewPanel) -> Created<Panel> {
+fn add_panel(_: Worker, edit tx: Tx, id: Id<Cabinets>, new: NewPanel) -> Created<Panel> {
   cabinet = get_cabinet(edit tx, id)
   piece = pieces.get(edit tx, new.piece_id)
   pieces.check_shelved(piece)
@@ -73,9 +73,9 @@ fn add_panel(_: SignedIn<Text>, edit tx: Tx, id: Id<Cabinets>, new: NewPanel) ->
   Created(panel)
 }
 
-fn list_panels(_: SignedIn<Text>, edit tx: Tx, id: Id<Cabinets>, paging: Paging) -> Page<Panel> {
+fn list_panels(_: Worker, edit tx: Tx, id: Id<Cabinets>, paging: Paging) -> Page<Panel> {
   cabinet = get_cabinet(edit tx, id)
   tx.page<Panel>(access.panels().where("cabinet_id = {cabinet.id}"), "id", paging.page())
 }
 
-fn show_panel(_: SignedIn<Text>, edit tx: Tx, id: Id<Panels>) -> Panel { get_panel(edit tx, id) }
+fn show_panel(_: Worker, edit tx: Tx, id: Id<Panels>) -> Panel { get_panel(edit tx, id) }

@@ -2,22 +2,22 @@
 import error
 import json { Json }
 import server/db { Tx }
-import server/http { Created, SignedIn }
+import server/http { Created }
 import server/row_ids { Id }
 import server/verbs { Verbs }
-import ./access { Pieces }
+import ./access { Bearer, Pieces, Worker }
 import ./geometry { Cut, Rect, Sides }
 import ./piece { Piece }
 import ./pieces { Inspected }
 
-pub fn add_routes(edit router: http.Router<Text>) {
+pub fn add_routes(edit router: http.Router<Bearer>) {
   router.change("POST /pieces/:id/cut", record_cut)
 }
 
 data Children { first: Inspected?, second: Inspected? }
 Children is Json { writes_null = true }
 
-fn record_cut(caller: SignedIn<Text>, edit tx: Tx, id: Id<Pieces>, cut: Cut) -> Created<Children> {
+fn record_cut(caller: Worker, edit tx: Tx, id: Id<Pieces>, cut: Cut) -> Created<Children> {
   parent = pieces.get(edit tx, id)
   pieces.check_shelved(parent)
   (first, second) = cut_up(edit tx, caller, parent, cut)
@@ -29,13 +29,13 @@ fn record_cut(caller: SignedIn<Text>, edit tx: Tx, id: Id<Pieces>, cut: Cut) -> 
 }
 
 // Saves a cut of a piece that the caller has the right to use, and shelves its two sides.
-pub fn cut_up(edit tx: Tx, by: SignedIn<Text>, parent: Piece, cut: Cut) -> (Piece?, Piece?) {
+pub fn cut_up(edit tx: Tx, by: Worker, parent: Piece, cut: Cut) -> (Piece?, Piece?) {
   sides = split(parent.rect, cut)
   pieces.set_status(edit tx, parent.id, :cut_up)
   tx.execute("""
     insert into {access.cuts()} (piece_id, dimension, first, kerf, second, cut_by)
     values ({parent.id}, {cut.dimension}, {cut.first}, {cut.kerf}, {cut.second},
-      {access.account_id(by)})
+      {by.account_id})
     """)
 
   first = add_child(edit tx, parent, sides.first)

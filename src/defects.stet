@@ -3,11 +3,11 @@ import error
 import json { Json }
 import sql { Row }
 import server/db { Page, Tx }
-import server/http { Created, SignedIn }
+import server/http { Created }
 import server/row
 import server/row_ids { Id }
 import server/verbs { Verbs }
-import ./access { Defects, Inspector, Pieces, Sheets }
+import ./access { Bearer, Defects, Inspector, Pieces, Sheets, Worker }
 import ./api { Paging }
 import ./cabinets { Cabinet, Panel }
 import ./geometry { Rect }
@@ -16,7 +16,7 @@ import ./pieces
 import ./remakes { Remake }
 import ./sheets
 
-pub fn add_routes(edit router: http.Router<Text>) {
+pub fn add_routes(edit router: http.Router<Bearer>) {
   router.change("POST /sheets/:id/defects", mark_defect)
   router.query("GET /sheets/:id/defects", list_defects)
   router.query("GET /defects/:id", show_defect)
@@ -53,7 +53,7 @@ fn mark_defect(by: Inspector, edit tx: Tx, id: Id<Sheets>, new: NewDefect) -> Cr
   defect = row.required(tx.execute_one<Defect>("""
     insert into {access.defects()} (sheet_id, x, y, length, width, note, marked_by)
     values ({id}, {rect.x}, {rect.y}, {rect.length}, {rect.width}, {new.note},
-      {access.account_id(by.caller)})
+      {by.account_id})
     returning *
     """))
 
@@ -89,12 +89,12 @@ fn report(edit tx: Tx, defect: Defect) -> Report {
   }
 }
 
-fn list_defects(_: SignedIn<Text>, edit tx: Tx, id: Id<Sheets>, paging: Paging) -> Page<Defect> {
+fn list_defects(_: Worker, edit tx: Tx, id: Id<Sheets>, paging: Paging) -> Page<Defect> {
   sheet = sheets.get(edit tx, id)
   tx.page<Defect>(access.defects().where("sheet_id = {sheet.id}"), "id", paging.page())
 }
 
-fn show_defect(_: SignedIn<Text>, edit tx: Tx, id: Id<Defects>) -> Report {
+fn show_defect(_: Worker, edit tx: Tx, id: Id<Defects>) -> Report {
   defect =
     tx.find<Defect>(access.defects(), id) else fail error.not_found("There's no such defect.")
   report(edit tx, defect)

@@ -8,7 +8,7 @@ import system
 import server/config
 import server/db { Db }
 import server/http
-import ./access { Role }
+import ./access { Bearer, Role }
 import ./accounts
 import ./database
 import ./pieces
@@ -19,7 +19,7 @@ import ./defects
 import ./remakes
 import ./sheets
 
-fn add_routes(edit router: http.Router<Text>) {
+fn add_routes(edit router: http.Router<Bearer>) {
   accounts.add_routes(edit router)
   sheets.add_routes(edit router)
   pieces.add_routes(edit router)

@@ -4,16 +4,16 @@ import format { Flat }
 import json { Json }
 import sql { Row }
 import server/db { Page, Tx }
-import server/http { SignedIn }
+import server/http
 import server/row
 import server/row_ids { Id }
 import server/verbs { Verbs }
-import ./access { Pieces, Sheets }
+import ./access { Bearer, Pieces, Sheets, Worker }
 import ./api { Paging }
 import ./geometry { Rect }
 import ./piece { Patch, Patches, Piece, Status, by_sheet }
 
-pub fn add_routes(edit router: http.Router<Text>) {
+pub fn add_routes(edit router: http.Router<Bearer>) {
   router.query("GET /pieces", list_pieces)
   router.query("GET /pieces/:id", show_piece)
   router.change("POST /pieces/:id/discard", discard_piece)
@@ -77,7 +77,7 @@ pub fn inspect(edit tx: Tx, piece: Piece) -> Inspected {
 
 data Filter is http.Query { sheet_id: Id<Sheets>? = none, status: Status? = none }
 
-fn list_pieces(_: SignedIn<Text>, edit tx: Tx, filter: Filter, paging: Paging) -> Page<Inspected> {
+fn list_pieces(_: Worker, edit tx: Tx, filter: Filter, paging: Paging) -> Page<Inspected> {
   var wanted = rows()
   if filter.sheet_id is some(sheet_id) { wanted = wanted.where("sheet_id = {sheet_id}") }
   if filter.status is some(status) { wanted = wanted.where("status = {status}") }
@@ -86,13 +86,13 @@ fn list_pieces(_: SignedIn<Text>, edit tx: Tx, filter: Filter, paging: Paging) -
   Page { items: page.items.map(piece => inspected(piece, patches)), next: page.next }
 }
 
-fn show_piece(_: SignedIn<Text>, edit tx: Tx, id: Id<Pieces>) -> Inspected {
+fn show_piece(_: Worker, edit tx: Tx, id: Id<Pieces>) -> Inspected {
   piece = get(edit tx, id)
   inspect(edit tx, piece)
 }
 
 // The piece stays in the family tree, but is never offered again.
-fn discard_piece(_: SignedIn<Text>, edit tx: Tx, id: Id<Pieces>) {
+fn discard_piece(_: Worker, edit tx: Tx, id: Id<Pieces>) {
   check_shelved(get(edit tx, id))
   set_status(edit tx, id, :discarded)
 }

@@ -4,11 +4,11 @@ import format { Flat }
 import json { Json }
 import sql { Row }
 import server/db { Page, Tx }
-import server/http { Created, SignedIn }
+import server/http { Created }
 import server/row
 import server/row_ids { Id }
 import server/verbs { Verbs }
-import ./access { Defects, Panels, Pieces, Remakes }
+import ./access { Bearer, Defects, Panels, Pieces, Remakes, Worker }
 import ./api { Paging }
 import ./cabinets { Panel }
 import ./cuts
@@ -17,7 +17,7 @@ import ./piece { Piece }
 import ./pieces { Inspected }
 import ./replacement { Target }
 
-pub fn add_routes(edit router: http.Router<Text>) {
+pub fn add_routes(edit router: http.Router<Bearer>) {
   // Starting one looks at every shelved piece of the panel's wood.
   router.with(http.Options { cpu: 5s }, group => {
     group.change("POST /panels/:id/remakes", start_remake)
@@ -70,7 +70,7 @@ fn job(edit tx: Tx, remake: Remake) -> Job {
   }
 }
 
-fn start_remake(_: SignedIn<Text>, edit tx: Tx, id: Id<Panels>) -> Created<Job> {
+fn start_remake(_: Worker, edit tx: Tx, id: Id<Panels>) -> Created<Job> {
   panel = cabinets.get_panel(edit tx, id)
   old_piece = pieces.get(edit tx, panel.piece_id)
   if not pieces.inspect(edit tx, old_piece).is_condemned {
@@ -110,7 +110,7 @@ fn reserve_best(edit tx: Tx, offcuts: [Piece], panel: Piece) -> Piece? {
 data Progress is Json { job: Flat<Job>, leftover: Inspected? }
 
 // The reservation passes to the smaller side that will still do, and the other goes on the shelf.
-fn cut_for_remake(by: SignedIn<Text>, edit tx: Tx, id: Id<Remakes>, cut: Cut) -> Created<Progress> {
+fn cut_for_remake(by: Worker, edit tx: Tx, id: Id<Remakes>, cut: Cut) -> Created<Progress> {
   remake = get_open(edit tx, id)
   old_piece = pieces.get(edit tx, remake.old_piece_id)
   parent = pieces.get(edit tx, remake.new_piece_id)
@@ -132,7 +132,7 @@ fn cut_for_remake(by: SignedIn<Text>, edit tx: Tx, id: Id<Remakes>, cut: Cut) ->
 }
 
 // Fits the new piece. The old one goes on the shelf, where its sound parts can be sawn off.
-fn finish_remake(_: SignedIn<Text>, edit tx: Tx, id: Id<Remakes>) -> Remake {
+fn finish_remake(_: Worker, edit tx: Tx, id: Id<Remakes>) -> Remake {
   remake = get_open(edit tx, id)
   old_piece = pieces.get(edit tx, remake.old_piece_id)
   new_piece = pieces.get(edit tx, remake.new_piece_id)
@@ -158,7 +158,7 @@ fn abandon(edit tx: Tx, remake: Remake, status: Status, spoiled_by: Id<Defects>?
   closed
 }
 
-fn cancel_remake(_: SignedIn<Text>, edit tx: Tx, id: Id<Remakes>) -> Remake {
+fn cancel_remake(_: Worker, edit tx: Tx, id: Id<Remakes>) -> Remake {
   remake = get_open(edit tx, id)
   abandon(edit tx, remake, :canceled)
 }
@@ -179,13 +179,13 @@ pub fn spoiled_by(edit tx: Tx, defect_id: Id<Defects>) -> List<Remake> {
 
 data Filter is http.Query { status: Status? = none }
 
-fn list_remakes(_: SignedIn<Text>, edit tx: Tx, filter: Filter, paging: Paging) -> Page<Remake> {
+fn list_remakes(_: Worker, edit tx: Tx, filter: Filter, paging: Paging) -> Page<Remake> {
   var wanted = access.remakes()
   if filter.status is some(status) { wanted = wanted.where("status = {status}") }
   tx.page<Remake>(wanted, "id", paging.page())
 }
 
-fn show_remake(_: SignedIn<Text>, edit tx: Tx, id: Id<Remakes>) -> Job {
+fn show_remake(_: Worker, edit tx: Tx, id: Id<Remakes>) -> Job {
   remake = get(edit tx, id)
   job(edit tx, remake)
 }

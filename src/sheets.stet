@@ -3,16 +3,16 @@ import error
 import json { Json }
 import sql { Row }
 import server/db { Page, Tx }
-import server/http { Created, SignedIn }
+import server/http { Created }
 import server/row_ids { Id }
 import server/verbs { Verbs }
-import ./access { Pieces, Sheets }
+import ./access { Bearer, Pieces, Sheets, Worker }
 import ./api { Name, Paging }
 import ./geometry { Extent, Rect }
 import ./pieces
 import ./wood { Grain }
 
-pub fn add_routes(edit router: http.Router<Text>) {
+pub fn add_routes(edit router: http.Router<Bearer>) {
   router.change("POST /sheets", add_sheet)
   router.query("GET /sheets", list_sheets)
   router.query("GET /sheets/:id", show_sheet)
@@ -49,7 +49,7 @@ data NewSheet is Json {
   width: Extent,
 }
 
-fn add_sheet(_: SignedIn<Text>, edit tx: Tx, new: NewSheet) -> Created<Sheet> {
+fn add_sheet(_: Worker, edit tx: Tx, new: NewSheet) -> Created<Sheet> {
   finish = wood.finish_key(new.finish)
   id = tx.execute_one<Id<Sheets>>("""
     insert into {access.sheets()} (label, finish, thickness, grain, length, width)
@@ -62,8 +62,8 @@ fn add_sheet(_: SignedIn<Text>, edit tx: Tx, new: NewSheet) -> Created<Sheet> {
   Created(get(edit tx, id))
 }
 
-fn list_sheets(_: SignedIn<Text>, edit tx: Tx, paging: Paging) -> Page<Sheet> {
+fn list_sheets(_: Worker, edit tx: Tx, paging: Paging) -> Page<Sheet> {
   tx.page<Sheet>(rows(), "id", paging.page())
 }
 
-fn show_sheet(_: SignedIn<Text>, edit tx: Tx, id: Id<Sheets>) -> Sheet { get(edit tx, id) }
+fn show_sheet(_: Worker, edit tx: Tx, id: Id<Sheets>) -> Sheet { get(edit tx, id) }

@@ -55,3 +55,14 @@ test "every route refuses a token that's replaced while its request is arriving"
     }
   })
 }
+
+test "the admin's account isn't given a token, which wouldn't end ADMIN_TOKEN or end with it" {
+  with_server(() => {
+    for manager in [admin(), hire("ann", "manager")] {
+      reply = manager.post("/accounts/1/token", "")
+      expect reply.status() == 409 and reply.text_at("code") == "token_is_a_setting"
+    }
+
+    expect admin().get("/sheets").status() == 200
+  })
+}

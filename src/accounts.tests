@@ -1,6 +1,6 @@
 import keys { KeyChecks }
 import tasks
-import server/scenarios { Call, Reply, fill_in_path, served_routes, wait }
+import server/scenarios { Call, Reply, TestClient, fill_in_path, served_routes, wait }
 import ./main { with_server }
 import ./shop { admin, hire, new_sheet }
 
@@ -64,5 +64,24 @@ test "the admin's account isn't given a token, which wouldn't end ADMIN_TOKEN or
     }
 
     expect admin().get("/sheets").status() == 200
+  })
+}
+
+type AccountIndex = Int where 0 <= it < 4
+
+test "each account has just one token that works: the last that it was given" (
+  wanted: [AccountIndex; 4],
+) {
+  with_server(() => {
+    var holders = [admin()] + ["manager", "inspector", "operator"].map(role => hire(role, role))
+    var ended = List<TestClient>()
+    for i in wanted {
+      reply = holders[0].post("/accounts/{i + 1}/token", "")
+      if reply.status() == 409 { continue }
+      ended.push(replace(edit holders[i], shop.with_token("holder", reply.text_at("token"))))
+    }
+
+    for client in holders { expect client.get("/sheets").status() == 200 }
+    for client in ended { expect client.get("/sheets").status() == 401 }
   })
 }

@@ -25,8 +25,8 @@
 5. A replacement is sound, has the panel's finish and thickness, and is large enough with its grain
    running the same way.
 6. No larger offcut is taken while a smaller one would do.
-7. A token that's been replaced does nothing more, even in a request that was still arriving. Only a
-   request whose work had already begun is finished.
+7. An account has at most one token that works. One that's been replaced does nothing more, even in
+   a request that was still arriving. Only a request whose work had already begun is finished.
 
 ## Other rules
 

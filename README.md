@@ -66,7 +66,7 @@ On an empty database, in a shell that has the same `ADMIN_TOKEN`:
 | `POST /remakes/:id/finish`, `POST /remakes/:id/cancel` | Fits the reserved piece, or puts it back on the shelf |
 | `GET /remakes?status=`, `GET /remakes/:id` | Shows remakes, which are `open`, `done`, `canceled` or `spoiled` |
 | `POST /accounts` | Adds a `name` with the `role` of `operator`, `inspector` or `manager`. For managers |
-| `POST /accounts/:id/token` | Gives an account a new token, and ends its last. For managers |
+| `POST /accounts/:id/token` | Gives an account a new token, and ends its last. For managers. Account 1 is refused, since its token is `ADMIN_TOKEN` |
 
 Every route but `GET /healthz` needs a bearer token, and `ADMIN_TOKEN` is a manager's. A list has up
 to `limit` items (100 at most), and its `next` is the following page's `after`. A write that's sent

@@ -318,5 +318,11 @@ pub Migrations is db.Schema {
             and d.y < new.y + new.width and new.y < d.y + d.width)
         """,
     ),
+
+    // The admin's one token is ADMIN_TOKEN. A stored one would go on working when that's changed.
+    db.step("end_admins_stored_token", "update account set token_hash = null where id = 1")
+      .ignorable(),
+    db_rules.always("admin_has_no_stored_token", "account", "id <> 1 or token_hash is null")
+      .ignorable(),
   ]
 }

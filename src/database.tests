@@ -316,3 +316,20 @@ test "a shop that was recorded before the later rules can take them on, and fini
     expect_refused("discarded_piece_stays_so", "update piece set status = 'shelved' where id = 3")
   })
 }
+
+test "an upgrade ends a stored token of the admin's and no other, and none can be stored again" {
+  old_tokens: Sql = """
+    with admin as (update account set token_hash = sha256('admin-stored') where id = 1)
+    insert into account values (2, 'ann', 'manager', sha256('ann-stored'))
+    """
+  before = Migrations.steps[..37]  // up to sound_in_and_condemned_out
+  test_db.run(main.main, before, inserts: [old_tokens], () => {
+    expect shop.with_token("admin", "admin-stored").get("/sheets").status() == 401
+    expect shop.with_token("ann", "ann-stored").get("/sheets").status() == 200
+    expect shop.admin().get("/sheets").status() == 200
+    expect_refused(
+      "admin_has_no_stored_token",
+      "update account set token_hash = sha256('again') where id = 1",
+    )
+  })
+}

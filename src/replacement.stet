@@ -28,6 +28,10 @@ spec fn covers(offcut: Piece, panel: Piece) -> Bool {
   }
 }
 
+spec fn is_same_size(offcut: Piece, panel: Piece) -> Bool {
+  covers(offcut, panel) and covers(panel, offcut)
+}
+
 spec fn would_do(offcut: Piece, panel: Piece, patches: Patches) -> Bool {
   offcut.status == :shelved
     and offcut.parent_id is not none
@@ -87,8 +91,7 @@ pub data Target is Json { length: Extent, width: Extent }
 
 pub fn target(offcut: Piece, panel: Piece) -> Target {
   // A piece of that size is the same as the panel, and its grain runs the same way.
-  claim blank_of(Piece { ..offcut, rect: geometry.whole(result.length, result.width) })
-    == blank_of(panel)
+  claim is_same_size(Piece { ..offcut, rect: geometry.whole(result.length, result.width) }, panel)
   claim covers(offcut, panel)
     == (result.length <= offcut.rect.length and result.width <= offcut.rect.width)
 
@@ -100,7 +103,7 @@ pub fn target(offcut: Piece, panel: Piece) -> Target {
 }
 
 pub fn is_cut_to_size(offcut: Piece, panel: Piece) -> Bool {
-  claim result == (covers(offcut, panel) and covers(panel, offcut))
+  claim result == is_same_size(offcut, panel)
 
   blank_of(offcut) == blank_of(panel)
 }

@@ -9,15 +9,16 @@ from lib.shop import running
 
 DEPTH = 1_000
 OFFCUTS = 50_000
+NEWEST = 100_000 + 2 * OFFCUTS
 
-# Each of these sheets is trimmed to one offcut, with a defect in it.
+# Each of these sheets is trimmed to one offcut, and all but the newest have a defect in them.
 STOCK = f"""
     create temp table n as select generate_series(100001, 100000 + {OFFCUTS}) as id;
     insert into sheet select id, id::text, 'birch', 18, 'along_length', 703, 400 from n;
     insert into piece select id, id, null, 'cut_up', 0, 0, 703, 400 from n;
     insert into cut select id, 'length', 700, 3, 0, 1 from n;
     insert into piece select id + {OFFCUTS}, id, id, 'shelved', 0, 0, 700, 400 from n;
-    insert into defect select id, id, 10, 10, 5, 5, '', 1 from n;
+    insert into defect select id, id, 10, 10, 5, 5, '', 1 from n where id + {OFFCUTS} < {NEWEST};
     analyze
 """
 
@@ -42,9 +43,12 @@ with running() as server:
     assert len(report["offcut_ids"]) == DEPTH
 
     subprocess.run(["psql", os.environ["DATABASE_URL"], "-qc", STOCK], check=True)
-    panel = server.bad_panel("Galaga")
-    job = timed("remake", lambda: server.ok("POST", f"/panels/{panel}/remakes"))
-    assert job["piece"]["id"] == rest["id"], job
+
+    # The two that will do are at the two ends of the shelf, so a remake has to read all of it.
+    for name, offcut_id in [("Galaga", NEWEST), ("Joust", rest["id"])]:
+        panel = server.bad_panel(name)
+        job = timed("remake", lambda: server.ok("POST", f"/panels/{panel}/remakes"))
+        assert job["piece"]["id"] == offcut_id, job
 
     # Remakes conflict with each other, so these are run again until each has had its turn.
     spares = [server.sheet(f"spare {i}", 703, 400)["piece_id"] for i in range(8)]

@@ -6,12 +6,25 @@
   blade turns that millimeter to dust. So either side of a cut may be given as 0, and then it makes
   no piece. The blade's width is then what the blade took, and the three numbers still add up.
 - **Is a whole sheet an offcut?** We say no. If no offcut will do, the remake is refused, and
-  somebody decides which new sheet to open.
+  somebody decides which new sheet to open. But then a panel that takes a whole sheet can't be remade
+  from another of that size, since any cut leaves too little. A remake could be allowed to name a
+  sheet.
+- **Is a piece that was cut for a panel an offcut?** We say yes, until it's recorded as a panel, so a
+  remake may reserve it first. The alternative is that operators say which sides are leftovers.
 - **Does marking a defect start the remakes?** We say no, since the inspector may have more patches
   to mark. Each remake is asked for.
 - **Does thickness count?** The spec names only finish and grain. We match thickness too.
 - **Can a mistake be taken back?** The spec doesn't say, so a sheet, a cut, a panel and a defect
-  are final once they're recorded.
+  are final once they're recorded. So a patch that's typed too large condemns good panels for good,
+  and a cut with its sides swapped has defects name the wrong panels. A manager could be allowed to
+  withdraw a defect, or a cut whose sides are unused.
+- **Are finishes a fixed list?** We say no. So a slip such as "black  oak", with two spaces, is a
+  finish of its own, and its offcuts are never offered for "black oak".
+- **Are three places enough?** A 3/32 inch blade is 2.38125 mm, and is refused. The operator has to
+  round it, and give the difference to a side.
+- **Are managers trusted after they leave?** Any manager can add a manager, or take over any account
+  but the admin's by giving it a new token. No route lists or removes accounts, so the only way to be
+  sure that one is out is to give every account a new token.
 
 ## Rules that must always hold
 
@@ -35,11 +48,10 @@
 - A condemned piece may be cut, and each side is then judged by its own rectangle.
 - Of two offcuts with the same area, the older is picked.
 - An offcut with a defect anywhere in it is passed over, even if its sound part is large enough.
-- Any shelved piece that came from a cut is an offcut, even one that was meant for a panel and
-  hasn't been recorded as one yet.
-- A finish is kept in lower case, without spaces at its ends. Labels and names are compared exactly.
+- A finish is kept in lower case, without spaces at its ends, and "Weiß" becomes "weiss". Labels and
+  names are compared exactly.
 - No two sheets share a label, no two cabinets a name, and no two of one cabinet's panels a name.
-- A label, a finish or a name has 1 to 100 characters, and a defect's note up to 1,000.
+- A label, a finish or a name has 1 to 100 characters as it's typed, and a defect's note up to 1,000.
 - The blade's width is more than 0.
 - A panel has one open remake at a time.
 - When a reserved piece is cut, the smaller side that still covers the panel stays reserved. If

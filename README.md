@@ -69,10 +69,10 @@ On an empty database, in a shell that has the same `ADMIN_TOKEN`:
 | `POST /accounts/:id/token` | Gives an account a new token, and ends its last. For managers. Account 1 is refused, since its token is `ADMIN_TOKEN` |
 
 Every route but `GET /healthz` needs a bearer token, and `ADMIN_TOKEN` is a manager's. A list has up
-to `limit` items (100 at most), and its `next` is the following page's `after`. A write that's sent
-again with the same `idempotency-key` header gets its first reply, except that each request for a
-token makes a new one. A 409 or a 422 has a `code`, such as `does_not_add_up`, `reserved` or
-`no_offcut`. NOTES.md has the finer rules.
+to `limit` items (100 at most), and its `next` is the following page's `after`. A write that was
+saved, and is sent again within a day with the same `idempotency-key` header, gets its first reply,
+except that each request for a token makes a new one. A 409 or a 422 has a `code`, such as
+`does_not_add_up`, `reserved` or `no_offcut`. NOTES.md has the finer rules.
 
 ## What's proved, and what isn't
 
@@ -103,9 +103,11 @@ proved, so a route that broke one would fail and save nothing.
   thickness and grain never change.
 - Only a shelved piece is reserved, and for one remake. A piece is at most one panel, a discarded
   piece stays discarded, and only a condemned piece leaves a cabinet (4).
-- A piece has no defect while it's reserved, or when it's fitted. A replacement is an offcut of its
-  panel's finish and thickness that covers it with their grains in line, and it's fitted only at the
-  panel's size. A panel gets another piece only by finishing its remake (5).
+- A piece has no defect while it's reserved, or at the moment that it's fitted. Whenever a remake is
+  written, its piece is an offcut of its panel's finish and thickness that covers it with their
+  grains in line, and it's fitted only at the panel's size. A panel gets another piece only by
+  finishing its remake (5).
+- No token is stored for the admin's account (7).
 
 **Only tested.**
 
@@ -113,6 +115,7 @@ proved, so a route that broke one would fail and save nothing.
 - That the right defects are read for a piece, and that a defect's report names every panel, cabinet
   and offcut (3).
 - That a valid request is accepted, and that what's saved is what was sent.
+- That every route refuses a token that's been replaced (7).
 - The ancestry, which side of a remake's cut stays reserved, roles, retries, and that a token is
   never saved.
 

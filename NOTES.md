@@ -2,29 +2,11 @@
 
 ## Open questions about the spec
 
-- **Does every cut leave two pieces?** An offcut that's 1 mm too long has to be trimmed, and the
-  blade turns that millimeter to dust. So either side of a cut may be given as 0, and then it makes
-  no piece. The blade's width is then what the blade took, and the three numbers still add up.
-- **Is a whole sheet an offcut?** We say no. If no offcut will do, the remake is refused, and
-  somebody decides which new sheet to open. But then a panel that takes a whole sheet can't be remade
-  from another of that size, since any cut leaves too little. A remake could be allowed to name a
-  sheet.
-- **Is a piece that was cut for a panel an offcut?** We say yes, until it's recorded as a panel, so a
-  remake may reserve it first. The alternative is that operators say which sides are leftovers.
-- **Does marking a defect start the remakes?** We say no, since the inspector may have more patches
-  to mark. Each remake is asked for.
-- **Does thickness count?** The spec names only finish and grain. We match thickness too.
-- **Can a mistake be taken back?** The spec doesn't say, so a sheet, a cut, a panel and a defect
-  are final once they're recorded. So a patch that's typed too large condemns good panels for good,
-  and a cut with its sides swapped has defects name the wrong panels. A manager could be allowed to
-  withdraw a defect, or a cut whose sides are unused.
-- **Are finishes a fixed list?** We say no. So a slip such as "black  oak", with two spaces, is a
-  finish of its own, and its offcuts are never offered for "black oak".
-- **Are three places enough?** A 3/32 inch blade is 2.38125 mm, and is refused. The operator has to
-  round it, and give the difference to a side.
-- **Are managers trusted after they leave?** Any manager can add a manager, or take over any account
-  but the admin's by giving it a new token. No route lists or removes accounts, so the only way to be
-  sure that one is out is to give every account a new token.
+- **May a planned remake use a panel that's been taken out?** We say yes. It's back on the shelf as a
+  condemned piece, which is what the ticket chooses among, and its sound parts could already be sawn
+  off and used. So rule 4 bars a piece while it's a panel, as it does while it's reserved. A panel
+  that was a whole sheet still counts as one, and needs `open_sheet`. If old panels have holes or
+  artwork, they have to be thrown away, or have those marked as defects.
 
 ## Rules that must always hold
 
@@ -34,30 +16,52 @@
 3. A piece is condemned if its own rectangle overlaps a defect, and only then. The inspector is told
    every panel and cabinet that this affects.
 4. A replacement is never taken from a piece that's been cut up, reserved, used as a panel or thrown
-   away, even if two people ask at once.
+   away. So a piece is never promised to two remakes, of either kind, even if they're asked for at
+   once.
 5. A replacement is sound, has the panel's finish and thickness, and is large enough with its grain
-   running the same way.
-6. No larger offcut is taken while a smaller one would do.
+   running the same way. A planned remake may reserve a condemned piece, and then it's the place, and
+   the piece that's finally fitted, that are sound.
+6. No larger offcut is taken while a smaller one would do. A planned remake keeps to this within each
+   of its groups: sound offcuts, condemned offcuts and whole sheets.
 7. An account has at most one token that works. One that's been replaced does nothing more, even in
    a request that was still arriving. Only a request whose work had already begun is finished.
+8. No flawed offcut is taken while a sound one would do. No sheet is opened while an offcut has room,
+   or without being asked for.
+9. Recording a plan's cuts just as they're given always ends with a sound piece of the panel's size
+   and grain, at the place, unless a defect is marked there meanwhile.
 
 ## Other rules
 
 - A defect that only touches a piece's edge, or lies wholly in a blade's path, doesn't condemn it.
 - A defect has to lie within its sheet. It may be marked before or after the sheet is cut.
+- Marking a defect starts no remake. Each is asked for.
+- A sheet, a cut, a panel and a defect are final once they're recorded.
 - A condemned piece may be cut, and each side is then judged by its own rectangle.
-- Of two offcuts with the same area, the older is picked.
-- An offcut with a defect anywhere in it is passed over, even if its sound part is large enough.
-- A finish is kept in lower case, without spaces at its ends, and "Weiß" becomes "weiss". Labels and
-  names are compared exactly.
+- A piece that was cut for a panel is an offcut until it's recorded as one, so a remake may reserve it.
+- Of two offcuts with the same area, the older is picked. Of a cut's two sides, that's the first.
+- An unplanned remake passes over a whole sheet, and an offcut with a defect anywhere in it, even if
+  its sound part is large enough.
+- A finish is kept in lower case, without spaces at its ends, and "Weiß" becomes "weiss". There's
+  no fixed list, so "black  oak", with two spaces, is a finish of its own. Labels and names are
+  compared exactly.
 - No two sheets share a label, no two cabinets a name, and no two of one cabinet's panels a name.
 - A label, a finish or a name has 1 to 100 characters as it's typed, and a defect's note up to 1,000.
-- The blade's width is more than 0.
-- A panel has one open remake at a time.
-- When a reserved piece is cut, the smaller side that still covers the panel stays reserved. If
-  neither does, the cut is refused until the remake is canceled.
+- The blade's width is more than 0. A size with over three places is refused, so a 3/32 inch blade
+  (2.38125 mm) has to be rounded.
+- A panel has one open remake at a time, of either kind.
+- When an unplanned remake's piece is cut, the smaller side that still covers the panel stays
+  reserved. If neither does, the cut is refused until the remake is canceled.
+- When a planned remake's piece is cut, the side that holds the place stays reserved. If the blade
+  goes into the place, one of the two sides is chosen as at the start, and gets a new place. The rest
+  of the shelf isn't looked at, and if neither side has room, the cut is refused.
+- A plan keeps the `kerf` that it was asked for with, whatever blade a recorded cut had.
 - A remake is finished only once its piece is exactly the panel's size. The old piece then goes on
   the shelf, still condemned.
-- A defect in a reserved piece spoils its remake and shelves the piece. The defect's report lists
-  that remake, with its panel's id, and the panel's next remake has to be asked for.
+- A defect in a planned remake's place, or anywhere in an unplanned one's piece, spoils the remake
+  and shelves the piece. The defect's report lists that remake, with its panel's id, and the panel's
+  next remake has to be asked for.
+- A defect elsewhere in a planned remake's piece changes neither the remake nor its plan. The piece
+  is still reserved, so it isn't among the report's offcuts.
 - Every account may read everything, and do all but mark defects and manage accounts.
+- Any manager can add a manager, or give any account but the admin's a new token. No route lists or
+  removes accounts.

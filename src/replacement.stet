@@ -1,7 +1,8 @@
 // Choosing the offcut that a panel is remade from.
 import json { Json }
-import ./geometry { Extent }
+import ./geometry { Extent, Rect }
 import ./piece { Patches, Piece }
+import ./room
 
 // A piece's size as seen with its grain running one fixed way, however it lay in its sheet.
 data Blank { along_grain: Extent, across_grain: Extent }
@@ -106,4 +107,45 @@ pub fn is_cut_to_size(offcut: Piece, panel: Piece) -> Bool {
   claim result == is_same_size(offcut, panel)
 
   blank_of(offcut) == blank_of(panel)
+}
+
+// ## Planned remakes, which can work around a piece's flaws
+
+// A piece, and where in it the panel is to lie.
+pub data Choice { piece: Piece, place: Rect }
+
+fn consider(piece: Piece, panel: Piece, patches: Patches, open_sheet: Bool) -> Choice? {
+  if piece.status != :shelved or (piece.parent_id is none and not open_sheet) { return none }
+  if piece.wood.finish != panel.wood.finish { return none }
+  if piece.wood.thickness != panel.wood.thickness { return none }
+
+  size = target(piece, panel)
+  flaws = patches.get(piece.sheet_id) else []
+  Choice { piece, place: try room.find(piece.rect, flaws, size.length, size.width) }
+}
+
+// In the order that they're drawn on.
+type Group = sound_offcut | condemned_offcut | whole_sheet
+
+fn group_of(piece: Piece, patches: Patches) -> Group {
+  if piece.parent_id is none { return :whole_sheet }
+  if piece.is_condemned(patches) { :condemned_offcut } else { :sound_offcut }
+}
+
+// Of these pieces that have room for the panel, the smallest in the first group that has any, or
+// the oldest of those that tie. `patches` has to have all of their sheets' defects.
+pub fn choose(shelf: [Piece], panel: Piece, patches: Patches, open_sheet: Bool) -> Choice? {
+  shelf.filter_map(piece => consider(piece, panel, patches, open_sheet)).min_by(choice => {
+    piece = choice.piece
+    (Int(group_of(piece, patches)), area(blank_of(piece)), piece.id.value)
+  })
+}
+
+// Which side of a cut stays reserved for a remake whose place was `place`.
+pub fn choose_side(sides: [Piece], place: Rect, panel: Piece, patches: Patches) -> Choice? {
+  if sides.first_where(side => side.rect.contains(place)) is some(holder) {
+    return Choice { piece: holder, place }
+  }
+
+  choose(sides, panel, patches, false)
 }

@@ -1,5 +1,4 @@
 import server/row_ids { Id }
-import ./geometry { Rect }
 import ./wood { Grain, Wood }
 
 // Each is on a sheet of its own, which has the same id.
@@ -14,10 +13,12 @@ fn offcut(id: Int, length: Extent, width: Extent, grain: Grain = :along_length) 
   }
 }
 
-// The id of the offcut for a panel of 600 along the grain by 400 across it.
+// It's 600 along the grain by 400 across it.
+fn bad_panel() -> Piece { Piece { ..offcut(99, 600, 400), status: :fitted } }
+
+// The id of the offcut for that panel.
 fn picked(offcuts: [Piece], patches: Patches = Map()) -> Int? {
-  panel = Piece { ..offcut(99, 600, 400), status: :fitted }
-  pick(offcuts, panel, patches).map(chosen => chosen.id.value)
+  pick(offcuts, bad_panel(), patches).map(chosen => chosen.id.value)
 }
 
 test "the smallest by area is picked, and the older of a tie, in any order" {
@@ -52,4 +53,63 @@ test "an offcut is passed over for a defect in it, but not for one beside it" {
   patches[Id(1)] = [Rect { x: 599, y: 0, length: 5, width: 5 }]
   patches[Id(2)] = [Rect { x: 700, y: 0, length: 5, width: 5 }]
   expect picked([offcut(1, 600, 400), offcut(2, 700, 400), offcut(3, 800, 400)], patches) == 2
+}
+
+// ## Planned remakes
+
+fn sheet(id: Int, length: Extent, width: Extent) -> Piece {
+  Piece { ..offcut(id, length, width), parent_id: none }
+}
+
+// Each of these sheets has a knot at its marked corner, which takes 10 mm from a piece's length.
+fn knots(sheet_ids: [Int]) -> Patches {
+  var patches: Patches = Map()
+  for id in sheet_ids { patches[Id(id)] = [geometry.whole(10, 10)] }
+  patches
+}
+
+fn chosen(shelf: [Piece], patches: Patches = Map(), open_sheet: Bool = true) -> Int? {
+  choose(shelf, bad_panel(), patches, open_sheet).map(choice => choice.piece.id.value)
+}
+
+test "a plan takes a sound offcut, then a condemned one, then a sheet, however large each is" {
+  shelf = [sheet(1, 600, 400), offcut(2, 610, 400), offcut(3, 2000, 900)]
+  expect chosen(shelf, knots([2])) == 3
+  expect chosen(shelf[..2], knots([2])) == 2
+  expect chosen(shelf[..1], knots([2])) == 1
+  expect chosen(shelf[..1], knots([2]), open_sheet: false) is none
+  expect chosen([]) is none
+}
+
+test "within a group, a plan takes the smallest that has room, and the older of a tie" {
+  shelf = [offcut(1, 609.999, 400), offcut(2, 601, 1200), offcut(3, 900, 400), offcut(4, 600, 600)]
+  expect chosen(shelf, knots([1, 2, 3, 4])) == 3
+  expect chosen(shelf.reversed(), knots([1, 2, 3, 4])) == 3
+
+  // Sheets are one group, flawed or not.
+  expect chosen([sheet(1, 611, 400), sheet(2, 610, 400)], knots([2])) == 2
+}
+
+test "a plan passes over other wood, a piece that isn't free, and one that only fits if turned" {
+  good = offcut(1, 600, 400)
+  bad = each(
+    Piece { ..good, wood: Wood { ..good.wood, finish: "oak" } },
+    Piece { ..good, wood: Wood { ..good.wood, thickness: 19 } },
+    Piece { ..good, wood: Wood { ..good.wood, grain: :along_width } },
+    Piece { ..good, status: :reserved },
+    Piece { ..good, status: :cut_up },
+    Piece { ..good, status: :fitted },
+    Piece { ..good, status: :discarded },
+  )
+  expect chosen([bad]) is none
+}
+
+test "the side that holds the place is kept, and otherwise the sides are chosen between afresh" {
+  near = offcut(1, 800, 400)
+  far = Piece { ..near, id: Id(2), rect: Rect { x: 803, y: 0, length: 900, width: 400 } }
+  missed = Rect { x: 200, y: 0, length: 600, width: 400 }
+  expect choose_side([near, far], missed, bad_panel(), knots([1]))
+    == Choice { piece: near, place: missed }
+  expect choose_side([near, far], Rect { ..missed, x: 200.001 }, bad_panel(), knots([1]))
+    == Choice { piece: far, place: Rect { ..missed, x: 803 } }
 }

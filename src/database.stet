@@ -305,7 +305,7 @@ pub Migrations is db.Schema {
     db_rules.on_delete("panel_is_kept", "panel", "false"),
 
     // Only a sound piece goes into a cabinet, and only a condemned one comes out. So a piece that's
-    // been a panel is never a replacement.
+    // been a panel is never fitted again, though a sound part of it may be.
     db_rules.on_insert("piece_begins_unfitted", "piece", "new.status <> 'fitted'"),
     db_rules.on_update(
       "sound_in_and_condemned_out",
@@ -324,5 +324,70 @@ pub Migrations is db.Schema {
       .ignorable(),
     db_rules.always("admin_has_no_stored_token", "account", "id <> 1 or token_hash is null")
       .ignorable(),
+
+    // A planned remake has its blade's width and its place. Any other has nulls there.
+    db.step(
+      "plan_remake",
+      """
+        alter table remake
+          add kerf numeric(9, 3) check (kerf > 0),
+          add x numeric(9, 3),
+          add y numeric(9, 3),
+          add length numeric(9, 3),
+          add width numeric(9, 3),
+          add open_sheet boolean not null default false,
+          add constraint plan_is_whole check (num_nulls(kerf, x, y, length, width) in (0, 5)),
+          add constraint only_a_plan_opens_a_sheet check (kerf is not null or not open_sheet)
+        """,
+    ),
+    db_rules.on_update(
+      "remake_stays_as_asked",
+      "remake",
+      "new.kerf is not distinct from old.kerf and new.open_sheet = old.open_sheet",
+    ),
+
+    // What has to be sound is the place, or all of the piece if there's no plan.
+    db_rules.always(
+      "reserved_wood_is_sound",
+      "piece",
+      """
+        status <> 'reserved' or not exists (
+          select 1 from remake r, defect d
+          where r.new_piece_id = piece.id and r.status = 'open' and d.sheet_id = piece.sheet_id
+            and d.x < coalesce(r.x + r.length, piece.x + piece.length)
+            and coalesce(r.x, piece.x) < d.x + d.length
+            and d.y < coalesce(r.y + r.width, piece.y + piece.width)
+            and coalesce(r.y, piece.y) < d.y + d.width)
+        """,
+    ),
+    db_rules.drop("reserved_piece_is_sound"),
+
+    // As before, except that the piece may be a whole sheet if that was asked for, and that a place
+    // has to lie within the piece and be the panel's size, with their grains in line.
+    db.step(
+      "plan_suits_its_panel",
+      """
+        create or replace function suits_its_panel() returns trigger language plpgsql as $$
+        begin
+          perform from blank offcut join sheet on sheet.id = offcut.sheet_id, blank bad
+          where offcut.id = new.new_piece_id and bad.id = new.old_piece_id
+            and (offcut.parent_id is not null or new.open_sheet)
+            and (offcut.finish, offcut.thickness) = (bad.finish, bad.thickness)
+            and offcut.along_grain >= bad.along_grain and offcut.across_grain >= bad.across_grain
+            and (new.status <> 'done'
+              or (offcut.along_grain, offcut.across_grain) = (bad.along_grain, bad.across_grain))
+            and (new.kerf is null
+              or offcut.x <= new.x and new.x + new.length <= offcut.x + offcut.length
+                and offcut.y <= new.y and new.y + new.width <= offcut.y + offcut.width
+                and case sheet.grain
+                  when 'along_length'
+                    then (new.length, new.width) = (bad.along_grain, bad.across_grain)
+                  else (new.width, new.length) = (bad.along_grain, bad.across_grain)
+                  end);
+          if not found then raise sqlstate '23R01' using constraint = tg_name; end if;
+          return null;
+        end $$
+        """,
+    ),
   ]
 }

@@ -116,12 +116,12 @@ test "the database refuses to reserve a piece that isn't free" {
   })
 }
 
-test "the database refuses to leave a condemned piece reserved" {
+test "the database refuses to leave a condemned piece reserved without a plan" {
   with_server(() => {
     _ = new_offcut("A", 700, 500)
     _ = shop.remake(new_bad_panel("Galaga"))
     expect_refused(
-      "reserved_piece_is_sound",
+      "reserved_wood_is_sound",
       "insert into defect values (9, 1, 699, 0, 4, 4, '', 1)",
     )
   })
@@ -284,6 +284,84 @@ test "the database refuses to fit a condemned piece, or to take out a sound one"
         insert into panel values (9, 1, 'back', 9)
         """,
     )
+  })
+}
+
+fn expect_allowed(statement: Sql) {
+  with db.Pool = db.new_pool(), db.Db = test_db.of_scene() {
+    db.transaction(tx => tx.execute(db.unchecked(statement)))
+  }
+}
+
+// Reserves piece 2 to replace piece 3, with a place of 600 by 400 at (50, 50).
+const planned_remake: Sql = """
+  with taken as (update piece set status = 'reserved' where id = 2)
+  insert into remake values (9, 1, 'open', 3, 2, null, 3, 50, 50, 600, 400)
+  """
+
+test "the database refuses a defect in a plan's place, and allows one beside it" {
+  with_server(() => {
+    _ = new_offcut("A", 700, 500)
+    _ = new_bad_panel("Galaga")
+    expect_allowed(planned_remake)
+    expect_allowed("""
+      insert into defect values (5, 1, 0, 0, 50, 500, '', 1), (6, 1, 650, 0, 50, 500, '', 1),
+        (7, 1, 0, 0, 700, 50, '', 1), (8, 1, 0, 450, 700, 50, '', 1)
+      """)
+
+    rule = "reserved_wood_is_sound"
+    expect_refused(rule, "insert into defect values (9, 1, 0, 0, 50.001, 50.001, '', 1)")
+    expect_refused(rule, "insert into defect values (9, 1, 649.999, 449.999, 9, 9, '', 1)")
+    expect_refused(rule, "update remake set x = 49.999")
+  })
+}
+
+test "the database refuses a place that's off its piece, or isn't the panel's size and grain" {
+  with_server(() => {
+    _ = new_offcut("A", 700, 700)
+    _ = new_bad_panel("Galaga")
+    expect_allowed(planned_remake)
+
+    rule = "suits_its_panel"
+    expect_refused(rule, "update remake set x = -0.001")
+    expect_refused(rule, "update remake set x = 100.001")
+    expect_refused(rule, "update remake set y = -0.001")
+    expect_refused(rule, "update remake set y = 300.001")
+    expect_refused(rule, "update remake set length = 599.999")
+    expect_refused(rule, "update remake set width = 400.001")
+    expect_refused(rule, "update remake set length = 400, width = 600")
+    expect_refused("plan_is_whole", "update remake set x = null", status: 400)  // as for any check
+  })
+}
+
+test "the database refuses to open a sheet unless a plan asked to, or to change what was asked" {
+  with_server(() => {
+    for label in ["A", "B"] { _ = new_sheet(label, grain: "along_width") }
+    _ = new_bad_panel("Galaga")
+    expect_refused(
+      "suits_its_panel",
+      """
+        with taken as (update piece set status = 'reserved' where id = 2)
+        insert into remake values (9, 1, 'open', 3, 2, null, 3, 0, 0, 400, 600, false)
+        """,
+    )
+    expect_refused(
+      "only_a_plan_opens_a_sheet",
+      """
+        with taken as (update piece set status = 'reserved' where id = 2)
+        insert into remake (panel_id, status, old_piece_id, new_piece_id, open_sheet)
+        values (1, 'open', 3, 2, true)
+        """,
+      status: 400,
+    )
+    expect_allowed("""
+      with taken as (update piece set status = 'reserved' where id = 2)
+      insert into remake values (9, 1, 'open', 3, 2, null, 3, 0, 0, 400, 600, true)
+      """)
+
+    expect_refused("suits_its_panel", "update remake set length = 600, width = 400")
+    expect_refused("remake_stays_as_asked", "update remake set kerf = 2")
+    expect_refused("remake_stays_as_asked", "update remake set open_sheet = false")
   })
 }
 

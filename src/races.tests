@@ -48,7 +48,8 @@ fn outcome(acts: [Act], send_both: fn() -> List<Text>) -> Outcome {
     set_up(acts)
     seen.replies = send_both()
     seen.pieces = test_db.rows("""
-      select sheet_id, x, length, piece.status, panel.name, remake.panel_id, remake.status
+      select sheet_id, piece.x, piece.length, piece.status, panel.name, remake.panel_id,
+        remake.status
       from piece
         left join panel on panel.piece_id = piece.id
         left join remake on remake.new_piece_id = piece.id

@@ -1,4 +1,5 @@
 // Remaking a condemned panel from an offcut, which is reserved for as long as the remake is open.
+// A planned remake also has a place in its piece, and only that has to be sound.
 import error
 import format { Flat }
 import json { Json }
@@ -12,15 +13,17 @@ import ./access { Bearer, Defects, Panels, Pieces, Remakes, Worker }
 import ./api { Paging }
 import ./cabinets { Panel }
 import ./cuts
-import ./geometry { Cut }
+import ./geometry { Cut, Extent, Rect }
 import ./piece { Piece }
 import ./pieces { Inspected }
-import ./replacement { Target }
+import ./plan { Plan }
+import ./replacement { Choice, Target }
 
 pub fn add_routes(edit router: http.Router<Bearer>) {
   // Starting one looks at every shelved piece of the panel's wood.
   router.with(http.Options { cpu: 5s }, group => {
     group.change("POST /panels/:id/remakes", start_remake)
+    group.change("POST /panels/:id/planned-remakes", start_planned_remake)
   })
 
   router.query("GET /remakes", list_remakes)
@@ -44,8 +47,10 @@ pub data Remake is Json, Row {
   spoiled_by: Id<Defects>?,
 }
 
-// All that an operator needs: which piece to fetch, and the size to saw it down to.
-data Job is Json { remake: Flat<Remake>, piece: Inspected, cut_to: Target }
+// All that an operator needs: which piece to fetch, and the size to saw it down to. While a planned
+// remake is open, it also says where and how.
+data Job { remake: Flat<Remake>, piece: Inspected, cut_to: Target, place: Rect?, cuts: List<Cut>? }
+Job is Json { writes_null = true }
 
 fn get(edit tx: Tx, id: Id<Remakes>) -> Remake {
   tx.find<Remake>(access.remakes(), id) else fail error.not_found("There's no such remake.")
@@ -60,17 +65,28 @@ fn get_open(edit tx: Tx, id: Id<Remakes>) -> Remake {
   remake
 }
 
+// A remake has a plan if it was asked for with one, and only for as long as it's open.
+fn plan_of(edit tx: Tx, remake: Remake) -> Plan? {
+  tx.one<Plan>("""
+    select * from {access.remakes()} where id = {remake.id} and status = 'open' and kerf is not null
+    """)
+}
+
 fn job(edit tx: Tx, remake: Remake) -> Job {
   old_piece = pieces.get(edit tx, remake.old_piece_id)
   new_piece = pieces.get(edit tx, remake.new_piece_id)
+  open_plan = plan_of(edit tx, remake)
   Job {
     remake: Flat(remake),
     piece: pieces.inspect(edit tx, new_piece),
     cut_to: replacement.target(new_piece, old_piece),
+    place: open_plan?.place,
+    cuts: open_plan.map(plan => plan.cuts(new_piece.rect)),
   }
 }
 
-fn start_remake(_: Worker, edit tx: Tx, id: Id<Panels>) -> Created<Job> {
+// The panel's piece, if it needs a remake and doesn't have one.
+fn piece_to_replace(edit tx: Tx, id: Id<Panels>) -> Piece {
   panel = cabinets.get_panel(edit tx, id)
   old_piece = pieces.get(edit tx, panel.piece_id)
   if not pieces.inspect(edit tx, old_piece).is_condemned {
@@ -82,9 +98,17 @@ fn start_remake(_: Worker, edit tx: Tx, id: Id<Panels>) -> Created<Job> {
     fail error.conflict("That panel is already being remade.", code: "already_remaking")
   }
 
+  old_piece
+}
+
+fn no_offcut() -> error.Error {
+  error.conflict("No offcut on the shelf will do.", code: "no_offcut")
+}
+
+fn start_remake(_: Worker, edit tx: Tx, id: Id<Panels>) -> Created<Job> {
+  old_piece = piece_to_replace(edit tx, id)
   offcuts = shelved_like(edit tx, old_piece)
-  offcut = reserve_best(edit tx, offcuts, old_piece)
-    else fail error.conflict("No offcut on the shelf will do.", code: "no_offcut")
+  offcut = reserve_best(edit tx, offcuts, old_piece) else fail no_offcut()
 
   remake = row.required(tx.execute_one<Remake>("""
     insert into {access.remakes()} (panel_id, status, old_piece_id, new_piece_id)
@@ -93,7 +117,27 @@ fn start_remake(_: Worker, edit tx: Tx, id: Id<Panels>) -> Created<Job> {
   Created(job(edit tx, remake))
 }
 
-// This only saves reading pieces that `replacement.pick` would pass over.
+data NewPlan is Json { kerf: Extent, open_sheet: Bool = false }
+
+fn start_planned_remake(_: Worker, edit tx: Tx, id: Id<Panels>, new: NewPlan) -> Created<Job> {
+  old_piece = piece_to_replace(edit tx, id)
+  shelf = shelved_like(edit tx, old_piece)
+  patches = pieces.patches_for(edit tx, shelf)
+  Choice { piece, place } =
+    replacement.choose(shelf, old_piece, patches, new.open_sheet) else fail no_offcut()
+
+  pieces.set_status(edit tx, piece.id, :reserved)
+  remake = row.required(tx.execute_one<Remake>("""
+    insert into {access.remakes()}
+      (panel_id, status, old_piece_id, new_piece_id, kerf, x, y, length, width, open_sheet)
+    values ({id}, 'open', {old_piece.id}, {piece.id}, {new.kerf},
+      {place.x}, {place.y}, {place.length}, {place.width}, {new.open_sheet})
+    returning *
+    """))
+  Created(job(edit tx, remake))
+}
+
+// This only saves reading pieces that `replacement.pick` and `choose` would pass over.
 fn shelved_like(edit tx: Tx, panel: Piece) -> List<Piece> {
   tx.all<Piece>("""
     select * from {pieces.rows()} as piece
@@ -109,7 +153,7 @@ fn reserve_best(edit tx: Tx, offcuts: [Piece], panel: Piece) -> Piece? {
 
 data Progress is Json { job: Flat<Job>, leftover: Inspected? }
 
-// The reservation passes to the smaller side that will still do, and the other goes on the shelf.
+// The reservation passes to one side, and the other goes on the shelf.
 fn cut_for_remake(by: Worker, edit tx: Tx, id: Id<Remakes>, cut: Cut) -> Created<Progress> {
   remake = get_open(edit tx, id)
   old_piece = pieces.get(edit tx, remake.old_piece_id)
@@ -117,18 +161,36 @@ fn cut_for_remake(by: Worker, edit tx: Tx, id: Id<Remakes>, cut: Cut) -> Created
   (first, second) = cuts.cut_up(edit tx, by, parent, cut)
 
   children = [first, second].filter_map(side => side)
-  heir = reserve_best(edit tx, children, old_piece) else fail error.conflict(
+  heir = pass_on(edit tx, remake, children, old_piece) else fail error.conflict(
     "Neither side would be large enough for the panel. To record this cut, cancel the remake.",
     code: "too_small",
   )
 
-  moved = Remake { ..remake, new_piece_id: heir.id }
-  tx.save(access.remakes(), remake, moved)
   other = children.first_where(child => child.id != heir.id)
   Created(Progress {
-    job: Flat(job(edit tx, moved)),
+    job: Flat(job(edit tx, Remake { ..remake, new_piece_id: heir.id })),
     leftover: if other is some(child) { pieces.inspect(edit tx, child) } else { none },
   })
+}
+
+// Moves a remake to the side of a cut that it can go on with, and returns that side.
+fn pass_on(edit tx: Tx, remake: Remake, sides: [Piece], panel: Piece) -> Piece? {
+  plan = plan_of(edit tx, remake) else {
+    heir = try reserve_best(edit tx, sides, panel)
+    tx.save(access.remakes(), remake, Remake { ..remake, new_piece_id: heir.id })
+    return heir
+  }
+
+  Choice { piece, place } =
+    try replacement.choose_side(sides, plan.place, panel, pieces.patches_for(edit tx, sides))
+  pieces.set_status(edit tx, piece.id, :reserved)
+
+  // The database checks each update by itself, so the piece and the place have to move in one.
+  tx.must_change("""
+    update {access.remakes()} set new_piece_id = {piece.id}, x = {place.x}, y = {place.y}
+    where id = {remake.id}
+    """)
+  piece
 }
 
 // Fits the new piece. The old one goes on the shelf, where its sound parts can be sawn off.

@@ -112,3 +112,23 @@ pub fn new_bad_panel(name: Str) -> Int {
 }
 
 pub fn remake(panel_id: Int) -> Reply { admin().post("/panels/{panel_id}/remakes", "") }
+
+pub fn plan(panel_id: Int, kerf: Str = "3", open_sheet: Bool = false) -> Reply {
+  options = if open_sheet { `, "open_sheet": true` } else { "" }
+  admin().post("/panels/{panel_id}/planned-remakes", "\{\"kerf\": {kerf}{options}}")
+}
+
+// A planned remake's cuts, as in ["width 400/3/97", "length 147/3/1350"].
+pub fn cuts(job: Reply) -> List<Text> {
+  List.filled_by(job.int_at("cuts.size"), i => {
+    sizes = ["first", "kerf", "second"].map(
+      name => job.json_at("cuts.{i}.{name}").without_trailing_zeros()
+    )
+    "{job.text_at("cuts.{i}.dimension")} {sizes.join("/")}"
+  })
+}
+
+// Records a planned remake's next cut, just as it was given.
+pub fn saw_as_planned(job: Reply) -> Reply {
+  admin().post("/remakes/{job.int_at("id")}/cut", job.json_at("cuts.0"))
+}

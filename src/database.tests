@@ -395,6 +395,19 @@ test "a shop that was recorded before the later rules can take them on, and fini
   })
 }
 
+test "a remake that was open before there were plans keeps its rules" {
+  first_release = Migrations.steps[..19]
+  test_db.run(main.main, first_release, inserts: [old_shop], () => {
+    job = shop.admin().get("/remakes/2")
+    expect job.text_at("status") == "open"
+    expect job.json_at("place") == "null" and job.json_at("cuts") == "null"
+    expect_refused("reserved_wood_is_sound", "insert into defect values (9, 3, 0, 3, 1, 1, '', 1)")
+
+    expect_allowed("do $$ begin perform setval('defect_id_seq', 2); end $$")
+    expect shop.mark(3, "390", "593").int_at("spoiled_remakes.0.id") == 2
+  })
+}
+
 test "an upgrade ends a stored token of the admin's and no other, and none can be stored again" {
   old_tokens: Sql = """
     with admin as (update account set token_hash = sha256('admin-stored') where id = 1)

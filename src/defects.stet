@@ -58,7 +58,7 @@ fn mark_defect(by: Inspector, edit tx: Tx, id: Id<Sheets>, new: NewDefect) -> Cr
     """))
 
   condemned = pieces_under(edit tx, defect)
-  remakes.spoil(edit tx, defect.id, condemned)
+  remakes.spoil(edit tx, defect.id, defect.rect, condemned)
   Created(report(edit tx, defect))
 }
 

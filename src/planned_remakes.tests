@@ -161,6 +161,31 @@ test "a cut that leaves no room on either side is refused, and changes nothing" 
   })
 }
 
+test "a defect spoils a planned remake only if it overlaps the place" {
+  with_server(() => {
+    offcut = new_knotty_offcut()
+    job = shop.plan(new_bad_panel("Galaga"))
+    touching = mark(1, "750", "0")
+    expect touching.json_at("spoiled_remakes") == "[]" and touching.json_at("offcut_ids") == "[]"
+    expect show(job).body == job.body
+
+    report = mark(1, "749", "0")
+    expect report.int_at("spoiled_remakes.0.id") == job.int_at("id")
+    expect report.json_at("offcut_ids") == "[{offcut}]" and status_of(offcut) == "shelved"
+    expect show(job).text_at("status") == "spoiled" and has_no_plan(show(job))
+  })
+}
+
+test "a defect that's marked beside the place counts when a cut calls for a new one" {
+  with_server(() => {
+    _ = new_knotty_offcut()
+    id = shop.plan(new_bad_panel("Galaga")).int_at("id")
+    _ = mark(1, "750", "0")
+    expect place(saw_for(id, "length", "700", "3", "797"), "place") == "600x400 at 703,10"
+    expect mark(1, "1302", "409").int_at("spoiled_remakes.0.id") == id
+  })
+}
+
 test "a plan is refused if there's no room, or no proper kerf" {
   with_server(() => {
     _ = new_offcut("A", 1000, 500)

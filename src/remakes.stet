@@ -33,7 +33,7 @@ pub fn add_routes(edit router: http.Router<Bearer>) {
   router.change("POST /remakes/:id/cancel", cancel_remake)
 }
 
-// A remake is spoiled when a defect is marked in the piece that was reserved for it.
+// A remake is spoiled when a defect is marked in its place, or in its piece if it has no plan.
 pub type Status = open | done | canceled | spoiled
 pub Status is Json
 pub Status is Row
@@ -225,12 +225,14 @@ fn cancel_remake(_: Worker, edit tx: Tx, id: Id<Remakes>) -> Remake {
   abandon(edit tx, remake, :canceled)
 }
 
-// Ends the remakes that were counting on the pieces that a defect has condemned.
-pub fn spoil(edit tx: Tx, defect_id: Id<Defects>, condemned: [Piece]) {
+// Ends the remakes that were counting on the wood in a defect's patch, which has condemned these
+// pieces.
+pub fn spoil(edit tx: Tx, defect_id: Id<Defects>, patch: Rect, condemned: [Piece]) {
   piece_ids = condemned.map(piece => piece.id)
   for remake in tx.all<Remake>(
     "select * from {access.remakes()} where status = 'open' and new_piece_id = any({piece_ids})"
   ) {
+    if plan_of(edit tx, remake) is some(plan) and not plan.place.overlaps(patch) { continue }
     _ = abandon(edit tx, remake, :spoiled, defect_id)
   }
 }

@@ -48,7 +48,7 @@ test "the server agrees with a plain model of the shop" {
   set_time_limit(5m)
   var reached = Set<Text>()
   for seed in 1..=8 {
-    var model = Model(seed)
+    var model = Model(seed, has_plans: false)
     with_server(() => model.run(400))
 
     // A run that reached none of these would show little.
@@ -72,6 +72,33 @@ test "the server agrees with a plain model of the shop" {
     "409 discarded",
     "409 reserved",
     "409 fitted",
+  ] {
+    expect reached.has(outcome)
+  }
+}
+
+test "the server agrees with the model when planned and unplanned remakes share a shelf" {
+  set_time_limit(5m)
+  var reached = Set<Text>()
+  for seed in 1..=12 {
+    var model = Model(seed, has_plans: true)
+    with_server(() => model.run(400))
+    reached.add_all(model.outcomes)
+  }
+
+  for outcome in [
+    "planned on a sound offcut",
+    "planned on a condemned offcut",
+    "planned on a whole sheet",
+    "kept the place on the near side",
+    "kept the place on the far side",
+    "a new place",
+    "no room for a new place",
+    "a defect beside the place",
+    "a defect in the place",
+    "done to a plan",
+    "409 no_offcut",
+    "409 already_remaking",
   ] {
     expect reached.has(outcome)
   }

@@ -6,7 +6,8 @@ import server/scenarios { Reply }
 import ./shop { admin }
 
 data Cell { sheet: Int, x: Int, y: Int }
-data Job { id: Int, panel: Int, piece: Int }
+data Plan { kerf: Int, place: List<Cell> }
+data Job { id: Int, panel: Int, piece: Int, plan: Plan? = none }
 data Panel { cabinet: Int, piece: Int }
 data Defect { id: Int, cells: List<Cell>, spoiled_jobs: List<Int> }
 
@@ -23,7 +24,8 @@ data Board {
 
 pub type Model {
   rng: Rng,
-  cell_size: Int,  // in thousandths of a millimeter
+  cell_size: Int,   // in thousandths of a millimeter
+  has_plans: Bool,  // whether any remakes are planned
   sheets: Int = 0,
   cabinets: List<Int> = [],
   boards: Map<Int, Board> = Map(),  // by piece id, until it's cut up
@@ -36,8 +38,8 @@ pub type Model {
 }
 
 // A cell is anything from the least that can be measured to a twelfth of the largest sheet.
-pub fn Model.new(seed: Int) -> Model {
-  Model { rng: random.new(seed), cell_size: [1, 1_000, 3_175, 8_333_333][seed % 4] }
+pub fn Model.new(seed: Int, has_plans: Bool) -> Model {
+  Model { rng: random.new(seed), cell_size: [1, 1_000, 3_175, 8_333_333][seed % 4], has_plans }
 }
 
 fn Model.mm(self, cells: Int) -> Text {
@@ -49,12 +51,15 @@ fn cells_in(sheet: Int, x: Int, y: Int, length: Int, width: Int) -> List<Cell> {
   List.filled_by(length * width, i => Cell { sheet, x: x + i % length, y: y + i / length })
 }
 
-fn Board.lines(self, is_x: Bool) -> List<Int> {
-  Set.of(@cells.map(cell => if is_x { cell.x } else { cell.y })).keys().sorted()
+fn lines_of(cells: [Cell], is_x: Bool) -> List<Int> {
+  Set.of(cells.map(cell => if is_x { cell.x } else { cell.y })).keys().sorted()
 }
 
-fn Model.place(self, id: Int) -> Text {
-  (xs, ys) = (@board(id).lines(true), @board(id).lines(false))
+fn Board.lines(self, is_x: Bool) -> List<Int> { lines_of(@cells, is_x) }
+fn Model.place(self, id: Int) -> Text { @outline(@board(id).cells) }
+
+fn Model.outline(self, cells: [Cell]) -> Text {
+  (xs, ys) = (lines_of(cells, true), lines_of(cells, false))
   "{@mm(xs.size)}x{@mm(ys.size)} at {@mm(xs[0])},{@mm(ys[0])}"
 }
 
@@ -71,10 +76,11 @@ fn Model.board(self, id: Int) -> Board { @boards.get(id) else panic("it hasn't b
 fn Model.panel(self, id: Int) -> Panel { @panels.get(id) else panic("panels stay") }
 fn Model.piece_of(self, panel: Int) -> Int { @panel(panel).piece }
 
-fn Model.is_bad(self, id: Int) -> Bool {
-  board = @board(id)
+fn Model.is_flawed(self, board: Board) -> Bool {
   @defects.any(defect => board.has_any(defect.cells))
 }
+
+fn Model.is_bad(self, id: Int) -> Bool { @is_flawed(@board(id)) }
 
 fn Model.status(self, id: Int) -> Str {
   if @discarded.has(id) { return "discarded" }
@@ -195,12 +201,23 @@ fn Model.mark(edit self) {
   patch = cells_in(sheet, x, y, length, width)
   report = shop.mark(sheet, @mm(x), @mm(y), @mm(length), @mm(width))
 
-  spoiled_jobs = @jobs.filter(job => @board(job.piece).has_any(patch)).map(job => job.id)
-  for job_id in spoiled_jobs { @close(job_id, "spoiled") }
+  var spoiled_jobs = List<Int>()
+  for job in @jobs.filter(job => @board(job.piece).has_any(patch)) {
+    if job.plan is some(plan) and not plan.place.any(cell => patch.has(cell)) {
+      @outcomes.add("a defect beside the place")
+    } else {
+      if job.plan is not none { @outcomes.add("a defect in the place") }
+      spoiled_jobs.push(job.id)
+      @close(job.id, "spoiled")
+    }
+  }
 
   defect = Defect { id: report.int_at("defect.id"), cells: patch, spoiled_jobs }
   @expect_report(report, defect)
   @defects.push(defect)
+  for job in @jobs.filter(job => @board(job.piece).has_any(patch)) {
+    @expect_job(admin().get("/remakes/{job.id}"), job)
+  }
 }
 
 fn Model.expect_report(edit self, report: Reply, defect: Defect) {
@@ -219,9 +236,12 @@ fn Model.expect_report(edit self, report: Reply, defect: Defect) {
 fn Model.remake(edit self) {
   if @panels.is_empty() { return }
   panel = @panels.keys()[@rng.below(@panels.size)]
-  reply = shop.remake(panel)
+  is_planned = @has_plans and @rng.below(4) > 0
+  (kerf, open_sheet) = if is_planned { (1 + @rng.below(3), @rng.below(2) == 0) } else { (0, false) }
+  reply = if is_planned { shop.plan(panel, @mm(kerf), open_sheet) } else { shop.remake(panel) }
   if not @is_bad(@piece_of(panel)) { return @expect_refusal(reply, "409 panel_is_sound") }
   if @jobs.any(job => job.panel == panel) { return @expect_refusal(reply, "409 already_remaking") }
+  if is_planned { return @plan(reply, panel, kerf, open_sheet) }
 
   usable = @boards.keys().filter(id => {
     @status(id) == "shelved"
@@ -239,9 +259,87 @@ fn Model.remake(edit self) {
 
   job = Job { id: reply.int_at("id"), panel, piece }
   @jobs.push(job)
-  @expect_piece(reply, "piece", piece)
+  @expect_job(reply, job)
+}
+
+fn Model.plan(edit self, reply: Reply, panel: Int, kerf: Int, open_sheet: Bool) {
+  shelf = @boards.keys().sorted().filter(id => {
+    @status(id) == "shelved" and (open_sheet or not @board(id).history.is_empty())
+  })
+
+  (at, place) =
+    @choose(shelf.map(id => @board(id)), panel) else return @expect_refusal(reply, "409 no_offcut")
+  job = Job { id: reply.int_at("id"), panel, piece: shelf[at], plan: Plan { kerf, place } }
+  @outcomes.add("planned on a {@group(@board(job.piece))}")
+  @jobs.push(job)
+  @expect_job(reply, job)
+}
+
+fn Model.group(self, board: Board) -> Str {
+  if board.history.is_empty() { return "whole sheet" }
+  if @is_flawed(board) { "condemned offcut" } else { "sound offcut" }
+}
+
+// Which of these boards a plan takes, and the place on it. They're listed oldest first.
+fn Model.choose(self, boards: [Board], panel: Int) -> (Int, List<Cell>)? {
+  smallest_first = List.filled_by(boards.size, i => i).sorted_by(i => boards[i].cells.size)
+  for group in ["sound offcut", "condemned offcut", "whole sheet"] {
+    for i in smallest_first {
+      if @group(boards[i]) == group and @room(boards[i], panel) is some(place) { return (i, place) }
+    }
+  }
+
+  none
+}
+
+// Lays the panel on each cell of the board in turn, until it's all on good wood.
+fn Model.room(self, board: Board, panel: Int) -> List<Cell>? {
+  bad = @board(@piece_of(panel))
+  if not board.covers(bad) { return none }
+
+  good = Set.of(board.cells).difference(Set.of(@defects.flat_map(defect => defect.cells)))
+  is_turned = board.has_grain_along_x != bad.has_grain_along_x
+  (length, width) = (bad.lines(not is_turned).size, bad.lines(is_turned).size)
+  board.cells
+    .sorted_by(cell => (cell.x, cell.y))
+    .map(corner => cells_in(corner.sheet, corner.x, corner.y, length, width))
+    .first_where(place => place.all(cell => good.has(cell)))
+}
+
+// Takes off the lines of cells on each side of the place in turn.
+fn Model.planned_strokes(self, job: Job, plan: Plan) -> List<Stroke> {
+  var strokes = List<Stroke>()
+  for is_x in [false, true] {
+    wanted = lines_of(plan.place, is_x)
+    var left = @board(job.piece).lines(is_x)
+    for is_near in [true, false] {
+      beside = left.filter(line => not wanted.has(line) and (line < wanted[0]) == is_near)
+      if beside.is_empty() { continue }
+
+      blade = if is_near { beside.last_items(plan.kerf) } else { beside.first_items(plan.kerf) }
+      first = left.count(line => line < blade[0])
+      strokes.push(Stroke { is_x, first, kerf: blade.size, second: left.size - first - blade.size })
+      left.retain(line => not beside.has(line))
+    }
+  }
+
+  strokes
+}
+
+fn Model.expect_job(self, reply: Reply, job: Job) {
+  expect reply.int_at("piece.id") == job.piece
+  @expect_piece(reply, "piece", job.piece)
   expect reply.json_at("cut_to.length").without_trailing_zeros() == @mm(@needed(job, true))
   expect reply.json_at("cut_to.width").without_trailing_zeros() == @mm(@needed(job, false))
+  plan = job.plan else {
+    expect reply.json_at("place") == "null" and reply.json_at("cuts") == "null"
+    return
+  }
+
+  expect shop.place(reply, "place") == @outline(plan.place)
+  expect shop.cuts(reply) == @planned_strokes(job, plan).map(stroke => {
+    "{stroke.dimension()} {@mm(stroke.first)}/{@mm(stroke.kerf)}/{@mm(stroke.second)}"
+  })
 }
 
 // How many lines of the reserved piece the panel takes, with their grains in line.
@@ -268,8 +366,10 @@ fn Model.work(edit self) {
   }
 }
 
-// A cut that leaves one side, the near or the far, just as the panel needs it.
+// A cut that leaves one side, the near or the far, just as the panel needs it, or a plan's next.
 fn Model.useful_stroke(edit self, job: Job) -> Stroke? {
+  if job.plan is some(plan) { return @planned_strokes(job, plan).first() }
+
   for is_x in [true, false] {
     needed = @needed(job, is_x)
     spare = @board(job.piece).lines(is_x).size - needed
@@ -299,22 +399,43 @@ fn Model.cut_for(edit self, job: Job, stroke: Stroke) {
   if stroke.first + stroke.second == 0 { return @expect_refusal(reply, "422 leaves_nothing") }
 
   sides = @sides(job.piece, stroke)
-  usable = [0, 1].filter(i => sides[i].covers(@board(@piece_of(job.panel))))
-  kept =
-    usable.min_by(i => (sides[i].cells.size, i)) else return @expect_refusal(reply, "409 too_small")
-  @outcomes.add("kept the {["near", "far"][kept]} side of {usable.size}")
+  var moved = copy job
+  kept = @side_kept(edit moved, sides) else return @expect_refusal(reply, "409 too_small")
+  moved.piece = reply.int_at("piece.id")
 
   @boards.retain((each, _) => each != job.piece)
-  for edit each in @jobs {
-    if each.id == job.id { each.piece = reply.int_at("piece.id") }
-  }
-
+  @jobs = @jobs.map(each => if each.id == job.id { copy moved } else { copy each })
   @add_side(reply, "piece", sides[kept])
+  @expect_job(reply, moved)
   if sides[1 - kept].cells.is_empty() {
     expect not reply.contains("leftover")
   } else {
     @add_side(reply, "leftover", sides[1 - kept])
   }
+}
+
+// Which side stays reserved. If the job needs a new place, this gives it one.
+fn Model.side_kept(edit self, edit job: Job, sides: [Board]) -> Int? {
+  edit plan = job.plan else {
+    usable = [0, 1].filter(i => sides[i].covers(@board(@piece_of(job.panel))))
+    kept = try usable.min_by(i => (sides[i].cells.size, i))
+    @outcomes.add("kept the {["near", "far"][kept]} side of {usable.size}")
+    return kept
+  }
+
+  if sides.find_where(side => plan.place.all(cell => side.cells.has(cell))) is some(holder) {
+    @outcomes.add("kept the place on the {["near", "far"][holder]} side")
+    return holder
+  }
+
+  (kept, place) = @choose(sides, job.panel) else {
+    @outcomes.add("no room for a new place")
+    return none
+  }
+
+  @outcomes.add("a new place")
+  plan.place = place
+  kept
 }
 
 fn Model.finish(edit self, job: Job) {
@@ -323,7 +444,12 @@ fn Model.finish(edit self, job: Job) {
     return @expect_refusal(reply, "409 not_cut_to_size")
   }
 
-  expect reply.status() == 200
+  expect reply.status() == 200 and not @is_bad(job.piece)
+  if job.plan is some(plan) {
+    expect @place(job.piece) == @outline(plan.place)
+    @outcomes.add("done to a plan")
+  }
+
   @panels[job.panel] = Panel { ..@panel(job.panel), piece: job.piece }
   @close(job.id, "done")
 }
@@ -382,13 +508,12 @@ pub fn Model.run(edit self, steps: Int) {
   }
 
   for id, status in @closed_jobs {
-    expect admin().get("/remakes/{id}").text_at("status") == status
+    reply = admin().get("/remakes/{id}")
+    expect reply.text_at("status") == status
+    expect reply.json_at("place") == "null" and reply.json_at("cuts") == "null"
   }
 
-  for job in @jobs {
-    expect admin().get("/remakes/{job.id}").int_at("piece.id") == job.piece
-  }
-
+  for job in @jobs { @expect_job(admin().get("/remakes/{job.id}"), job) }
   for id in @boards.keys() { @expect_ancestry(id) }
   for defect in copy @defects { @expect_report(admin().get("/defects/{defect.id}"), defect) }
 }

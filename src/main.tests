@@ -111,6 +111,14 @@ fn set_up_workers(name: Str) -> Customer {
     (hire("{name} operator", "operator"), hire("{name} inspector", "inspector"))
   _ = shop.saw(shop.new_offcut("{name} oak", 900, 400, finish: "oak"), "width", "200", "3", "197")
 
+  // Each plan is on a flawed offcut.
+  for job in ["planned and sawn", "planned", "also planned"] {
+    offcut = shop.new_offcut("{name} {job} offcut", 700, 400)
+    _ = shop.mark(admin().get("/pieces/{offcut}").int_at("sheet_id"), "690", "0")
+    planned = shop.plan(shop.new_bad_panel("{name} {job}"), open_sheet: job == "planned")
+    if job.ends_with("sawn") { _ = shop.saw_as_planned(planned) }
+  }
+
   for job in ["canceled", "finished", "sawn", "unsawn", "also unsawn"] {
     _ = shop.new_offcut("{name} {job} offcut", 700, 400)
     id = shop.remake(shop.new_bad_panel("{name} {job}")).int_at("id")

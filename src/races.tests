@@ -10,14 +10,27 @@ import ./shop { admin, new_bad_panel, new_offcut }
 with scenarios
 with Keys, KeyChecks = shop.test_keys()
 
-type Act = saw | fit | discard | mark | remake | saw_for_remake | finish | cancel
+type Act =
+  | saw
+  | fit
+  | discard
+  | mark
+  | mark_far_end
+  | remake
+  | plan
+  | plan_first_panel
+  | saw_for_remake
+  | finish
+  | cancel
 
 // The offcut is piece 2, on sheet 1. It would do for either panel, and the first one's remake has
 // reserved it, if that's to be acted on.
-fn set_up(acts: [Act]) {
+fn set_up(acts: [Act], is_planned: Bool) {
   _ = new_offcut("A", if acts.has(:finish) { 600 } else { 700 }, 400)
   for name in ["Galaga", "Joust"] { _ = new_bad_panel(name) }
-  if acts.any(act => act is :saw_for_remake | :finish | :cancel) { _ = shop.remake(1) }
+  if acts.any(act => act is :saw_for_remake | :finish | :cancel) {
+    _ = if is_planned { shop.plan(1) } else { shop.remake(1) }
+  }
 }
 
 fn Act.send(self) -> Text {
@@ -25,15 +38,18 @@ fn Act.send(self) -> Text {
     :saw => shop.saw(2, "length", "97", "3", "600")
     :fit => shop.new_panel(1, "back", 2)
     :discard => admin().post("/pieces/2/discard", "")
-    :mark => shop.mark(1, "90", "0", "20")  // across the line of the cut
+    :mark => shop.mark(1, "90", "0", "20")     // across the line of the cut
+    :mark_far_end => shop.mark(1, "690", "0")  // beside a plan's place, until that cut moves it
     :remake => shop.remake(2)
+    :plan => shop.plan(2)
+    :plan_first_panel => shop.plan(1)
     :saw_for_remake => shop.saw_for(1, "length", "97", "3", "600")
     :finish => admin().post("/remakes/1/finish", "")
     :cancel => admin().post("/remakes/1/cancel", "")
   }
 
   if reply.status() >= 400 { return shop.refusal(reply) }
-  if self != :mark { return "{reply.status()}" }
+  if self is not :mark | :mark_far_end { return "{reply.status()}" }
   ["panels", "offcut_ids", "spoiled_remakes"]
     .map(list => "{reply.int_at("{list}.size")} {list}")
     .join(", ")
@@ -42,18 +58,18 @@ fn Act.send(self) -> Text {
 // This has no ids of new rows, since a transaction that's run again skips some.
 data Outcome { replies: List<Text>, pieces: List<List<Text?>> }
 
-fn outcome(acts: [Act], send_both: fn() -> List<Text>) -> Outcome {
+fn outcome(acts: [Act], is_planned: Bool, send_both: fn() -> List<Text>) -> Outcome {
   var seen = Outcome { replies: [], pieces: [] }
   with_server(() => {
-    set_up(acts)
+    set_up(acts, is_planned)
     seen.replies = send_both()
     seen.pieces = test_db.rows("""
       select sheet_id, piece.x, piece.length, piece.status, panel.name, remake.panel_id,
-        remake.status
+        remake.status, remake.x
       from piece
         left join panel on panel.piece_id = piece.id
         left join remake on remake.new_piece_id = piece.id
-      order by 1, 2, 3, 4, 5, 6, 7
+      order by 1, 2, 3, 4, 5, 6, 7, 8
       """)
   })
 
@@ -81,13 +97,40 @@ const rivals: List<(Act, Act)> = [
   (:saw_for_remake, :mark),
 ]
 
+const planned_rivals: List<(Act, Act)> = [
+  (:plan, :plan),
+  (:plan, :remake),
+  (:plan_first_panel, :plan),
+  (:plan_first_panel, :remake),
+  (:plan, :saw),
+  (:plan, :fit),
+  (:plan, :discard),
+  (:plan, :mark),
+  (:cancel, :plan),
+  (:finish, :mark),
+  (:saw_for_remake, :saw_for_remake),
+  (:saw_for_remake, :mark_far_end),
+]
+
+fn race(acts: [Act], is_planned: Bool) {
+  in_order = outcome(acts, is_planned, () => acts.map(act => act.send()))
+  reversed = outcome(acts, is_planned, () => acts.reversed().map(act => act.send()).reversed())
+  at_once = outcome(acts, is_planned, () => {
+    simulate(only: [], () => tasks.map_index(2, i => acts[i].send()))
+  })
+
+  expect at_once == in_order or at_once == reversed
+  expect in_order != reversed  // or they aren't rivals
+}
+
 test "two acts at once end as if one had come first" {
   set_time_limit(2m)
   (one, other) = each(rivals)
-  acts = [one, other]
-  in_order = outcome(acts, () => acts.map(act => act.send()))
-  reversed = outcome(acts, () => acts.reversed().map(act => act.send()).reversed())
-  at_once = outcome(acts, () => simulate(only: [], () => tasks.map_index(2, i => acts[i].send())))
-  expect at_once == in_order or at_once == reversed
-  expect in_order != reversed  // or they aren't rivals
+  race([one, other], is_planned: false)
+}
+
+test "so do two that ask for a planned remake, or work on one" {
+  set_time_limit(2m)
+  (one, other) = each(planned_rivals)
+  race([one, other], is_planned: true)
 }

@@ -1,5 +1,5 @@
 #!/usr/bin/env python3
-"""Two copies of the server share a database, and 16 remakes race for 12 offcuts."""
+"""Two copies of the server share a database, and 16 remakes of both kinds race for 12 offcuts."""
 import json
 from concurrent.futures import ThreadPoolExecutor
 
@@ -13,7 +13,8 @@ with running(0) as one, running(1) as other:
     panels = [one.bad_panel(f"cabinet {i}") for i in range(16)]
 
     def remake(panel):
-        status, reply = [one, other][panel % 2].call("POST", f"/panels/{panel}/remakes")
+        route, body = [("remakes", None), ("planned-remakes", {"kerf": 3})][panel // 2 % 2]
+        status, reply = [one, other][panel % 2].call("POST", f"/panels/{panel}/{route}", body)
         return status, json.loads(reply)
 
     with ThreadPoolExecutor(len(panels)) as pool:

@@ -2,10 +2,9 @@
 """A shop far larger than any real one: a sheet cut 1,000 times, and 50,000 offcuts of one wood."""
 import os
 import subprocess
-import time
 from concurrent.futures import ThreadPoolExecutor
 
-from lib.shop import running
+from lib.shop import running, timed
 
 DEPTH = 1_000
 OFFCUTS = 50_000
@@ -22,14 +21,6 @@ STOCK = f"""
     analyze
 """
 
-
-def timed(what, call):
-    start = time.monotonic()
-    result = call()
-    print(f"{what}: {time.monotonic() - start:.3f} s")
-    return result
-
-
 with running() as server:
     sheet = server.sheet("largest", 100_000, 100_000)
     rest = server.ok("GET", f"/pieces/{sheet['piece_id']}")
@@ -43,6 +34,12 @@ with running() as server:
     assert len(report["offcut_ids"]) == DEPTH
 
     subprocess.run(["psql", os.environ["DATABASE_URL"], "-qc", STOCK], check=True)
+
+    # A plan finds room in every one of them, and still has to take the one that's sound.
+    panel = server.bad_panel("Tron")
+    job = timed("planned remake", lambda: server.plan(panel))
+    assert job["piece"]["id"] == NEWEST, job
+    server.ok("POST", f"/remakes/{job['id']}/cancel")
 
     # The two that will do are at the two ends of the shelf, so a remake has to read all of it.
     for name, offcut_id in [("Galaga", NEWEST), ("Joust", rest["id"])]:

@@ -48,6 +48,16 @@ class Server:
         self.mark(sheet["id"], 0, 5, 5)
         return panel["id"]
 
+    def plan(self, panel_id):
+        return self.ok("POST", f"/panels/{panel_id}/planned-remakes", {"kerf": 3, "open_sheet": True})
+
+
+def timed(what, call):
+    start = time.monotonic()
+    result = call()
+    print(f"{what}: {time.monotonic() - start:.3f} s")
+    return result
+
 
 @contextlib.contextmanager
 def running(copy=0):

@@ -325,18 +325,23 @@ pub Migrations is db.Schema {
     db_rules.always("admin_has_no_stored_token", "account", "id <> 1 or token_hash is null")
       .ignorable(),
 
-    // A planned remake has its blade's width and its place. Any other has nulls there.
+    // A planned remake has its blade's width, and its place on its piece's sheet. Any other has
+    // nulls there.
     db.step(
       "plan_remake",
       """
         alter table remake
           add kerf numeric(9, 3) check (kerf > 0),
+          add sheet_id bigint,
           add x numeric(9, 3),
           add y numeric(9, 3),
           add length numeric(9, 3),
           add width numeric(9, 3),
           add open_sheet boolean not null default false,
-          add constraint plan_is_whole check (num_nulls(kerf, x, y, length, width) in (0, 5)),
+          add constraint place_is_on_its_sheet
+            foreign key (sheet_id, new_piece_id) references piece (sheet_id, id),
+          add constraint plan_is_whole
+            check (num_nulls(kerf, sheet_id, x, y, length, width) in (0, 6)),
           add constraint only_a_plan_opens_a_sheet check (kerf is not null or not open_sheet)
         """,
     ),
@@ -346,18 +351,23 @@ pub Migrations is db.Schema {
       "new.kerf is not distinct from old.kerf and new.open_sheet = old.open_sheet",
     ),
 
-    // What has to be sound is the place, or all of the piece if there's no plan.
+    // What has to be sound is the place, or all of the piece if there's no plan. Each table is tied
+    // to the piece by sheet_id, or all of the shop's cuts would take turns, and not just one
+    // sheet's.
     db_rules.always(
       "reserved_wood_is_sound",
       "piece",
       """
         status <> 'reserved' or not exists (
-          select 1 from remake r, defect d
-          where r.new_piece_id = piece.id and r.status = 'open' and d.sheet_id = piece.sheet_id
-            and d.x < coalesce(r.x + r.length, piece.x + piece.length)
-            and coalesce(r.x, piece.x) < d.x + d.length
-            and d.y < coalesce(r.y + r.width, piece.y + piece.width)
-            and coalesce(r.y, piece.y) < d.y + d.width)
+          select 1 from defect d
+          where d.sheet_id = piece.sheet_id
+            and d.x < piece.x + piece.length and piece.x < d.x + d.length
+            and d.y < piece.y + piece.width and piece.y < d.y + d.width
+            and not exists (
+              select 1 from remake r
+              where r.sheet_id = piece.sheet_id and r.new_piece_id = piece.id and r.status = 'open'
+                and (r.x + r.length <= d.x or d.x + d.length <= r.x
+                  or r.y + r.width <= d.y or d.y + d.width <= r.y)))
         """,
     ),
     db_rules.drop("reserved_piece_is_sound"),

@@ -296,7 +296,7 @@ fn expect_allowed(statement: Sql) {
 // Reserves piece 2 to replace piece 3, with a place of 600 by 400 at (50, 50).
 const planned_remake: Sql = """
   with taken as (update piece set status = 'reserved' where id = 2)
-  insert into remake values (9, 1, 'open', 3, 2, null, 3, 50, 50, 600, 400)
+  insert into remake values (9, 1, 'open', 3, 2, null, 3, 1, 50, 50, 600, 400)
   """
 
 test "the database refuses a defect in a plan's place, and allows one beside it" {
@@ -331,6 +331,7 @@ test "the database refuses a place that's off its piece, or isn't the panel's si
     expect_refused(rule, "update remake set width = 400.001")
     expect_refused(rule, "update remake set length = 400, width = 600")
     expect_refused("plan_is_whole", "update remake set x = null", status: 400)  // as for any check
+    expect_refused("place_is_on_its_sheet", "update remake set sheet_id = 2", status: 409)
   })
 }
 
@@ -342,7 +343,7 @@ test "the database refuses to open a sheet unless a plan asked to, or to change 
       "suits_its_panel",
       """
         with taken as (update piece set status = 'reserved' where id = 2)
-        insert into remake values (9, 1, 'open', 3, 2, null, 3, 0, 0, 400, 600, false)
+        insert into remake values (9, 1, 'open', 3, 2, null, 3, 2, 0, 0, 400, 600, false)
         """,
     )
     expect_refused(
@@ -356,7 +357,7 @@ test "the database refuses to open a sheet unless a plan asked to, or to change 
     )
     expect_allowed("""
       with taken as (update piece set status = 'reserved' where id = 2)
-      insert into remake values (9, 1, 'open', 3, 2, null, 3, 0, 0, 400, 600, true)
+      insert into remake values (9, 1, 'open', 3, 2, null, 3, 2, 0, 0, 400, 600, true)
       """)
 
     expect_refused("suits_its_panel", "update remake set length = 600, width = 400")

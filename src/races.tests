@@ -64,7 +64,7 @@ fn outcome(acts: [Act], is_planned: Bool, send_both: fn() -> List<Text>) -> Outc
     set_up(acts, is_planned)
     seen.replies = send_both()
     seen.pieces = test_db.rows("""
-      select sheet_id, piece.x, piece.length, piece.status, panel.name, remake.panel_id,
+      select piece.sheet_id, piece.x, piece.length, piece.status, panel.name, remake.panel_id,
         remake.status, remake.x
       from piece
         left join panel on panel.piece_id = piece.id

@@ -9,6 +9,7 @@ pub data Plan is Row { kerf: Extent, place: Rect }
 // holds the place.
 pub fn Plan.cuts(self, piece: Rect) -> List<Cut> {
   require piece.contains(@place)
+  claim never panics
 
   @trims(:width, piece.width, @place.y - piece.y)
     + @trims(:length, piece.length, @place.x - piece.x)

@@ -19,6 +19,7 @@ pub spec fn is_clear(board: Rect, flaws: [Rect], x: Mm, y: Mm, length: Mm, width
 // The clear rectangle of this size that has the lowest x, and then the lowest y. Each x that's
 // tried is past the end of another flaw, so n flaws take at most n + 1 passes.
 pub fn find(board: Rect, flaws: [Rect], length: Extent, width: Extent) -> Rect? {
+  claim never panics
   claim if result is some(place) {
     place.length == length
       and place.width == width
@@ -40,10 +41,24 @@ pub fn find(board: Rect, flaws: [Rect], length: Extent, width: Extent) -> Rect? 
   board_end = board.x + board.length
   var x: Mm = board.x
   while x + length <= board_end {
+    invariant board.x <= x
+    invariant every a: Mm, b: Mm {
+      if a < x { not is_clear(board, flaws, a, b, length, width) }
+    }
+
     // Slide across the board, past each flaw that's in the way. Those same flaws are in the way at
     // every x until the first of them ends.
     var y: Mm = board.y, next_x: Mm = board_end
-    for flaw in lowest_first {
+    for at, flaw in lowest_first {
+      invariant board.y <= y and x < next_x
+      invariant every passed in lowest_first[..at] {
+        passed.y < y + width and not would_hit(passed, x, y, length, width)
+      }
+
+      invariant every a: Mm, b: Mm {
+        if x <= a < next_x and b < y { not is_clear(board, flaws, a, b, length, width) }
+      }
+
       if flaw.y >= y + width { break }
       if flaw.x < x + length and x < flaw.x + flaw.length and y < flaw.y + flaw.width {
         y = flaw.y + flaw.width

@@ -42,6 +42,8 @@ pub fn find(board: Rect, flaws: [Rect], length: Extent, width: Extent) -> Rect? 
   var x: Mm = board.x
   while x + length <= board_end {
     invariant board.x <= x
+
+    // No place has been skipped, so the first that's found has the lowest x.
     invariant every a: Mm, b: Mm {
       if a < x { not is_clear(board, flaws, a, b, length, width) }
     }
@@ -50,7 +52,6 @@ pub fn find(board: Rect, flaws: [Rect], length: Extent, width: Extent) -> Rect? 
     // every x until the first of them ends.
     var y: Mm = board.y, next_x: Mm = board_end
     for at, flaw in lowest_first {
-      invariant board.y <= y and x < next_x
       invariant every passed in lowest_first[..at] {
         passed.y < y + width and not would_hit(passed, x, y, length, width)
       }

@@ -3,7 +3,8 @@
 An HTTP service on Postgres for an arcade cabinet shop. Operators record each straight cut, and it
 works out where every piece lay in its sheet. When an inspector marks a bad patch, it names the
 panels and cabinets affected. For each remake, it reserves the smallest sound offcut with the right
-finish, thickness and grain.
+finish, thickness and grain. A planned remake can also work around an offcut's flaws or open a new
+sheet, and lists the cuts to make.
 
 ## Running it
 
@@ -46,6 +47,19 @@ On an empty database, in a shell that has the same `ADMIN_TOKEN`:
     post /remakes/1/finish
     get /pieces/6/ancestry
 
+## Planned remakes
+
+`POST /panels/:id/planned-remakes` takes `kerf`, and `open_sheet`, which is false if it's left out. It
+looks among the shelved pieces of the panel's finish and thickness for those that have room: a
+rectangle of the size `cut_to` that overlaps no defect. It prefers sound offcuts, then condemned
+ones, and then whole sheets if `open_sheet` is true. Within a group it takes the smallest piece.
+
+The reply's `place` is that rectangle, in the sheet's coordinates, at the lowest `x` and then the
+lowest `y`. Its `cuts` are those still to make: the width before the length, and the marked corner's
+side before the far one. Send the first to `POST /remakes/:id/cut` as it is, and that reply lists the
+rest. Any other cut that leaves room may be recorded too, and the plan follows it. Both fields are
+null unless the remake is planned and open.
+
 ## Routes
 
 | Route | What it does |
@@ -62,6 +76,7 @@ On an empty database, in a shell that has the same `ADMIN_TOKEN`:
 | `POST /sheets/:id/defects` | Marks a bad patch, and names the panels, cabinets, offcuts and remakes affected. For inspectors and managers |
 | `GET /sheets/:id/defects`, `GET /defects/:id` | Lists a sheet's defects, or shows what one affects now |
 | `POST /panels/:id/remakes` | Reserves an offcut for a condemned panel, and gives the size to cut it to |
+| `POST /panels/:id/planned-remakes` | The same, but the piece may be flawed or a whole sheet, and it also gives a place and the cuts |
 | `POST /remakes/:id/cut` | Records a cut of the reserved piece |
 | `POST /remakes/:id/finish`, `POST /remakes/:id/cancel` | Fits the reserved piece, or puts it back on the shelf |
 | `GET /remakes?status=`, `GET /remakes/:id` | Shows remakes, which are `open`, `done`, `canceled` or `spoiled` |
@@ -87,10 +102,21 @@ which rows are read or saved.
 - Each defect that's read stays with its own sheet, and a piece counts as condemned exactly when
   some of its own wood lies in one of those (3).
 - The test of whether a piece is free to cut, fit or throw away passes exactly when it's shelved.
-- Among the pieces that were read, the replacement is the smallest by area that's a sound, shelved
-  offcut of the panel's finish and thickness, and covers the panel with their grains in line. Of two
-  with the same area it's the older, going by their ids. None is picked only if there's no such
-  piece (4, 5, 6).
+- Among the pieces that were read, an unplanned remake's is the smallest by area that's a sound,
+  shelved offcut of the panel's finish and thickness, and covers the panel with their grains in line.
+  Of two with the same area it's the older, going by their ids. None is picked only if there's no
+  such piece (4, 5, 6).
+- Among the pieces that were read, a planned remake's is a shelved one of the panel's finish and
+  thickness that has room. It's from the first group that has any, and is the smallest there, or the
+  older of equals. So it's never flawed while a sound offcut would do, and never a whole sheet while
+  an offcut has room or without `open_sheet`. None is picked only if none that's allowed has room
+  (4, 6, 8).
+- The place lies within that piece, has the panel's size and grain, overlaps none of the defects that
+  were read, and has the lowest `x` and then `y` of any that does (5).
+- A plan's first cut adds up and leaves the place whole on one side, and that side's plan is the rest
+  of the cuts. There are at most four, and none exactly when the piece is the place. After any cut, a
+  side that holds the place is chosen if there is one, and otherwise the choice above is made between
+  the two (9).
 - The size to cut a replacement to is the panel's own, with its grain the same way, and just that
   size counts as cut to size.
 
@@ -103,23 +129,28 @@ proved, so a route that broke one would fail and save nothing.
   thickness and grain never change.
 - Only a shelved piece is reserved, and for one remake. A piece is at most one panel, a discarded
   piece stays discarded, and only a condemned piece leaves a cabinet (4).
-- A piece has no defect while it's reserved, or at the moment that it's fitted. Whenever a remake is
-  written, its piece is an offcut of its panel's finish and thickness that covers it with their
-  grains in line, and it's fitted only at the panel's size. A panel gets another piece only by
+- A reserved piece has no defect in its place, or anywhere if its remake is unplanned. A piece has
+  none at the moment that it's fitted. Whenever a remake is written, its piece has its panel's finish
+  and thickness and covers it with their grains in line, and it's fitted only at the panel's size. A
+  place lies within its piece, and has the panel's size and grain. A panel gets another piece only by
   finishing its remake (5).
+- A remake has a whole sheet only if it's planned, and was saved with `open_sheet` (8).
 - No token is stored for the admin's account (7).
 
 **Only tested.**
 
-- That a remake reads every offcut that could do, and so that no smaller one was missed (6).
+- That a remake reads every piece that could do, and so that no better one was missed (6, 8).
+- The order of a plan's cuts and the `kerf` of each, that a remake is saved with the side and place
+  that were chosen (9), and that a defect beside the place leaves it open.
 - That the right defects are read for a piece, and that a defect's report names every panel, cabinet
   and offcut (3).
 - That a valid request is accepted, and that what's saved is what was sent.
 - That every route refuses a token that's been replaced (7).
-- The ancestry, which side of a remake's cut stays reserved, roles, retries, and that a token is
-  never saved.
+- The ancestry, which side of an unplanned remake's cut stays reserved, roles, retries, and that a
+  token is never saved.
 
-The tests compare the server with a plain model of the shop, and each of 18 races for one offcut
-with its two orders. They also search for a request that breaks a rule, retry a remake after every
-single fault that can be injected, run two real servers on one database, and fill a shelf with 50,000
-offcuts, from which a remake takes about 0.3 s.
+The tests compare the server with a plain model of the shop, and each of 30 races for one offcut
+with its two orders. They also search for a request that breaks a rule, retry an unplanned remake
+after every single fault that can be injected, run two real servers on one database, and fill a shelf
+with 50,000 offcuts, from which a remake of either kind takes about 0.3 s. Planning takes about 0.02 s
+on a sheet with 200 defects, and 0.3 s among 500 such sheets.

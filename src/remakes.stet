@@ -128,8 +128,8 @@ fn start_planned_remake(_: Worker, edit tx: Tx, id: Id<Panels>, new: NewPlan) ->
 
   pieces.set_status(edit tx, piece.id, :reserved)
   remake = row.required(tx.execute_one<Remake>("""
-    insert into {access.remakes()}
-      (panel_id, status, old_piece_id, new_piece_id, kerf, open_sheet, sheet_id, x, y, length, width)
+    insert into {access.remakes()} (panel_id, status, old_piece_id, new_piece_id, kerf, open_sheet,
+      sheet_id, x, y, length, width)
     values ({id}, 'open', {old_piece.id}, {piece.id}, {new.kerf}, {new.open_sheet},
       {piece.sheet_id}, {place.x}, {place.y}, {place.length}, {place.width})
     returning *

@@ -8,7 +8,7 @@ from lib.shop import running, timed
 DEFECTS = 200
 SHEETS = 500
 
-# Cracks run across these sheets from end to end. So none has room, but only trying past each shows it.
+# Cracks run right across these sheets. So none has room, but only trying past each crack shows it.
 STOCK = f"""
     create temp table n as select generate_series(100001, 100000 + {SHEETS}) as id;
     insert into sheet select id, id::text, 'birch', 18, 'along_length', 2440, 1220 from n;

@@ -49,7 +49,8 @@ class Server:
         return panel["id"]
 
     def plan(self, panel_id):
-        return self.ok("POST", f"/panels/{panel_id}/planned-remakes", {"kerf": 3, "open_sheet": True})
+        new = {"kerf": 3, "open_sheet": True}
+        return self.ok("POST", f"/panels/{panel_id}/planned-remakes", new)
 
 
 def timed(what, call):

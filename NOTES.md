@@ -2,11 +2,14 @@
 
 ## Open questions about the spec
 
-- **May a planned remake use a panel that's been taken out?** We say yes. It's back on the shelf as a
-  condemned piece, which is what the ticket chooses among, and its sound parts could already be sawn
-  off and used. So rule 4 bars a piece while it's a panel, as it does while it's reserved. A panel
-  that was a whole sheet still counts as one, and needs `open_sheet`. If old panels have holes or
-  artwork, they have to be thrown away, or have those marked as defects.
+- **What if a correction would leave an open remake with the wrong wood?** The ticket doesn't say,
+  and rules 5 and 9 have to hold, so we refuse it with 409 `remake_in_the_way`, which names the
+  remakes. Cancel those, correct the sheet, and ask for them again. That goes for the panel's sheet
+  and for the reserved piece's. The other way would be to cancel them unasked, but then a slip in a
+  correction would end work at the saw, and nobody would be told.
+- **What if a correction shows that a finished remake used the wrong wood?** We accept it, since the
+  ticket allows one after pieces have become panels. So rule 5 holds until a replacement is fitted.
+  Nothing points that panel out, and it can't be remade unless a defect is marked in it.
 
 ## Rules that must always hold
 
@@ -15,9 +18,9 @@
 2. Every piece is shown where it really lay in its sheet, and no piece is cut up twice.
 3. A piece is condemned if its own rectangle overlaps a defect, and only then. The inspector is told
    every panel and cabinet that this affects.
-4. A replacement is never taken from a piece that's been cut up, reserved, used as a panel or thrown
-   away. So a piece is never promised to two remakes, of either kind, even if they're asked for at
-   once.
+4. A replacement is never taken from a piece that's been cut up or thrown away, or that's now
+   reserved or a panel. So a piece is never promised to two remakes, of either kind, even if they're
+   asked for at once.
 5. A replacement is sound, has the panel's finish and thickness, and is large enough with its grain
    running the same way. A planned remake may reserve a condemned piece, and then it's the place, and
    the piece that's finally fitted, that are sound.
@@ -29,14 +32,26 @@
    or without being asked for.
 9. Recording a plan's cuts just as they're given always ends with a sound piece of the panel's size
    and grain, at the place, unless a defect is marked there meanwhile.
+10. A sheet and all of its pieces always show the same finish, thickness and grain.
+11. A correction never moves or resizes a piece, or changes whether it's condemned.
 
 ## Other rules
 
 - A defect that only touches a piece's edge, or lies wholly in a blade's path, doesn't condemn it.
 - A defect has to lie within its sheet. It may be marked before or after the sheet is cut.
 - Marking a defect starts no remake. Each is asked for.
-- A sheet, a cut, a panel and a defect are final once they're recorded.
+- A sheet's size, a cut, a panel and a defect are final once they're recorded.
+- A sheet's label, finish, thickness and grain may be corrected any number of times, and are checked
+  and kept as a new sheet's are, so a null gets 400. A label that's given up is free at once. What
+  the sheet said before isn't kept.
+- A correction isn't refused for an open remake whose piece would still do, and whose place, if it
+  has one, would still be the panel's size and grain. That remake keeps its piece, even if a smaller
+  one would now do.
+- A remake's `cut_to` goes by the grains as they're now recorded, even once it's closed. So a
+  correction may turn it.
 - A condemned piece may be cut, and each side is then judged by its own rectangle.
+- A planned remake may use the sound part of a panel that's been taken out. If that was a whole
+  sheet, it still counts as one, and needs `open_sheet`.
 - A piece that was cut for a panel is an offcut until it's recorded as one, so a remake may reserve it.
 - Of two offcuts with the same area, the older is picked. Of a cut's two sides, that's the first.
 - An unplanned remake passes over a whole sheet, and an offcut with a defect anywhere in it, even if
@@ -62,6 +77,6 @@
   next remake has to be asked for.
 - A defect elsewhere in a planned remake's piece changes neither the remake nor its plan. The piece
   is still reserved, so it isn't among the report's offcuts.
-- Every account may read everything, and do all but mark defects and manage accounts.
+- Every account may read everything, and do all but mark defects, correct sheets and manage accounts.
 - Any manager can add a manager, or give any account but the admin's a new token. No route lists or
   removes accounts.

@@ -240,8 +240,9 @@ pub Migrations is db.Schema {
 
     // A replacement is an offcut of the panel's wood, which covers it with their grains in line,
     // and it's the panel's very size once it's fitted. A rule from db_rules that spanned two sheets
-    // would make all of the shop's cuts take turns. This one needn't, since what it reads of a
-    // piece or a sheet never changes. It fails with their code, which is a 500 and not a 400.
+    // would make all of the shop's cuts take turns. This one needn't, since a piece never moves,
+    // and wood_suits_open_remakes, below, runs it again when a sheet is corrected. It fails with
+    // their code, which is a 500 and not a 400.
     db.step(
       "suits_its_panel",
       """
@@ -399,5 +400,27 @@ pub Migrations is db.Schema {
         end $$
         """,
     ),
+
+    // A sheet's wood may be corrected, so long as each open remake that it bears on still suits its
+    // panel. Writing those remakes, unchanged, has suits_its_panel check them at the commit. To see
+    // one that's being started at the same moment, the writer has to be serializable, as we are.
+    db.step(
+      "wood_suits_open_remakes",
+      """
+        create function check_open_remakes() returns trigger language plpgsql as $$
+        begin
+          update remake set status = status
+          where status = 'open' and exists (
+            select 1 from piece
+            where piece.id in (old_piece_id, new_piece_id) and piece.sheet_id = new.id);
+          return null;
+        end $$;
+
+        create trigger wood_suits_open_remakes after update on sheet for each row
+          when ((new.finish, new.thickness, new.grain) <> (old.finish, old.thickness, old.grain))
+          execute function check_open_remakes()
+        """,
+    ).ignorable(),
+    db_rules.drop("sheet_keeps_its_wood").ignorable(),
   ]
 }

@@ -140,13 +140,10 @@ test "the database refuses to bring back a piece that was thrown away" {
   })
 }
 
-test "the database refuses to change a sheet's wood, or to clear a piece of its defect" {
+test "the database refuses to clear a piece of its defect" {
   with_server(() => {
     _ = new_bad_panel("Galaga")
     _ = new_sheet("A")
-    expect_refused("sheet_keeps_its_wood", "update sheet set finish = 'oak'")
-    expect_refused("sheet_keeps_its_wood", "update sheet set thickness = 12")
-    expect_refused("sheet_keeps_its_wood", "update sheet set grain = 'along_width'")
     expect_refused("defect_never_moves", "update defect set x = 590")
     expect_refused("defect_never_moves", "update defect set sheet_id = 2")
     expect_refused("defect_is_kept", "delete from defect")
@@ -363,6 +360,34 @@ test "the database refuses to open a sheet unless a plan asked to, or to change 
     expect_refused("suits_its_panel", "update remake set length = 600, width = 400")
     expect_refused("remake_stays_as_asked", "update remake set kerf = 2")
     expect_refused("remake_stays_as_asked", "update remake set open_sheet = false")
+  })
+}
+
+test "the database refuses to change the wood of either sheet so that an open remake won't do" {
+  with_server(() => {
+    _ = new_offcut("A", 700, 500)
+    _ = shop.remake(new_bad_panel("Galaga"))
+    rule = "suits_its_panel"
+    expect_refused(rule, "update sheet set finish = 'oak' where id = 1")
+    expect_refused(rule, "update sheet set finish = 'oak' where id = 2")
+    expect_refused(rule, "update sheet set thickness = 12 where id = 1")
+    expect_refused(rule, "update sheet set thickness = 12 where id = 2")
+    expect_refused(rule, "update sheet set grain = 'along_width' where id = 1")
+    expect_refused(rule, "update sheet set grain = 'along_width' where id = 2")
+
+    expect_allowed("update sheet set finish = 'oak', thickness = 12, grain = 'along_width'")
+    expect shop.admin().post("/remakes/1/cancel", "").status() == 200
+    expect_allowed("update sheet set finish = 'maple' where id = 1")
+  })
+}
+
+test "the database refuses to turn the grain under a place, though its piece is large enough" {
+  with_server(() => {
+    _ = new_offcut("A", 700, 700)
+    _ = new_bad_panel("Galaga")
+    expect_allowed(planned_remake)
+    expect_refused("suits_its_panel", "update sheet set grain = 'along_width' where id = 1")
+    expect_refused("suits_its_panel", "update sheet set grain = 'along_width' where id = 2")
   })
 }
 

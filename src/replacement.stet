@@ -3,6 +3,7 @@ import json { Json }
 import ./geometry { Extent, Mm, Rect }
 import ./piece { Patches, Piece }
 import ./room
+import ./wood { Wood }
 
 // A piece's size as seen with its grain running one fixed way, however it lay in its sheet.
 data Blank { along_grain: Extent, across_grain: Extent }
@@ -258,4 +259,41 @@ pub fn choose_side(sides: [Piece], place: Rect, panel: Piece, patches: Patches) 
   }
 
   choose(sides, panel, patches, false)
+}
+
+// ## Corrected sheets
+
+// Whether a remake can go on with its piece, and its place if it has one, going by the wood that
+// the piece and the panel are now said to be.
+pub fn still_suits(piece: Piece, place: Rect?, panel: Piece) -> Bool {
+  claim result
+    == (piece.wood.finish == panel.wood.finish
+      and piece.wood.thickness == panel.wood.thickness
+      and match place {
+        some(rect) => is_same_size(Piece { ..piece, rect }, panel)
+        none => covers(piece, panel)
+      })
+
+  if piece.wood.finish != panel.wood.finish { return false }
+  if piece.wood.thickness != panel.wood.thickness { return false }
+
+  size = target(piece, panel)
+  match place {
+    some(rect) => rect.length == size.length and rect.width == size.width
+    none => piece.rect.length >= size.length and piece.rect.width >= size.width
+  }
+}
+
+// Nobody who follows a plan that was let stand is left with a piece that can't be fitted.
+pub proof fn a_place_that_suits_can_be_fitted(piece: Piece, place: Rect, panel: Piece) {
+  claim if still_suits(piece, place, panel) {
+    is_cut_to_size(Piece { ..piece, rect: place }, panel)
+  }
+}
+
+// A remake from the panel's own sheet never keeps that sheet from being put right.
+pub proof fn one_sheet_suits_itself(piece: Piece, place: Rect?, panel: Piece, wood: Wood) {
+  claim if piece.wood == panel.wood and still_suits(piece, place, panel) {
+    still_suits(Piece { ..piece, wood }, place, Piece { ..panel, wood })
+  }
 }

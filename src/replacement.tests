@@ -1,5 +1,5 @@
 import server/row_ids { Id }
-import ./wood { Grain, Wood }
+import ./wood { Grain }
 
 // Each is on a sheet of its own, which has the same id.
 fn offcut(id: Int, length: Extent, width: Extent, grain: Grain = :along_length) -> Piece {
@@ -112,4 +112,27 @@ test "the side that holds the place is kept, and otherwise the sides are chosen 
     == Choice { piece: near, place: missed }
   expect choose_side([near, far], Rect { ..missed, x: 200.001 }, bad_panel(), knots([1]))
     == Choice { piece: far, place: Rect { ..missed, x: 803 } }
+}
+
+// ## Corrected sheets
+
+test "a reserved piece still suits if it's the panel's wood, and covers it with the grain in line" {
+  good = offcut(1, 600, 400)
+  expect still_suits(good, none, bad_panel())
+  expect still_suits(offcut(1, 600, 600, :along_width), none, bad_panel())
+
+  bad = each(
+    Piece { ..good, wood: Wood { ..good.wood, finish: "oak" } },
+    Piece { ..good, wood: Wood { ..good.wood, thickness: 17.999 } },
+    offcut(1, 600, 599.999, :along_width),
+    offcut(1, 399.999, 600, :along_width),
+  )
+  expect not still_suits(bad, none, bad_panel())
+}
+
+test "a place no longer suits once the grain is turned, unless it's square" {
+  (large, turned) = (offcut(1, 900, 900), offcut(1, 900, 900, :along_width))
+  expect still_suits(large, geometry.whole(600, 400), bad_panel())
+  expect not still_suits(turned, geometry.whole(600, 400), bad_panel())
+  expect still_suits(turned, geometry.whole(400, 400), offcut(99, 400, 400))
 }

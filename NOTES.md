@@ -3,10 +3,10 @@
 ## Open questions about the spec
 
 - **What if a correction would leave an open remake with the wrong wood?** The ticket doesn't say,
-  and rules 5 and 9 have to hold, so we refuse it with 409 `remake_in_the_way`, which names the
-  remakes. Cancel those, correct the sheet, and ask for them again. That goes for the panel's sheet
-  and for the reserved piece's. The other way would be to cancel them unasked, but then a slip in a
-  correction would end work at the saw, and nobody would be told.
+  and rules 5 and 9 have to hold, so we refuse it with 409 `remake_in_the_way`, which counts
+  such remakes and names the oldest. Cancel them, correct the sheet, and ask for them again. That
+  goes for the panel's sheet and for the reserved piece's. The other way would be to cancel them
+  unasked, but then a slip in a correction would end work at the saw, and nobody would be told.
 - **What if a correction shows that a finished remake used the wrong wood?** We accept it, since the
   ticket allows one after pieces have become panels. So rule 5 holds until a replacement is fitted.
   Nothing points that panel out, and it can't be remade unless a defect is marked in it.
@@ -77,6 +77,7 @@
   next remake has to be asked for.
 - A defect elsewhere in a planned remake's piece changes neither the remake nor its plan. The piece
   is still reserved, so it isn't among the report's offcuts.
-- Every account may read everything, and do all but mark defects, correct sheets and manage accounts.
+- Every account may read everything, and do all but mark defects, correct sheets and manage
+  accounts.
 - Any manager can add a manager, or give any account but the admin's a new token. No route lists or
   removes accounts.

@@ -133,12 +133,15 @@ fn set_up_workers(name: Str) -> Customer {
   }
 
   _ = shop.new_offcut("{name} spare", 700, 400)
-  _ = new_sheet("{name} uncut", "703", "400")
+  uncut = new_sheet("{name} uncut", "703", "400", finish: "brich").int_at("id")
+  _ = shop.correct(uncut, `{"finish": "birch"}`)
 
   Customer {
     people: [admin(), inspector, operator],
     refused: [
       (operator, "POST /sheets/:id/defects"),
+      (operator, "POST /sheets/:id/correct"),
+      (inspector, "POST /sheets/:id/correct"),
       (operator, "POST /accounts/*"),
       (inspector, "POST /accounts/*"),
     ],

@@ -9,7 +9,7 @@ import server/http { Created }
 import server/row
 import server/row_ids { Id }
 import server/verbs { Verbs }
-import ./access { Bearer, Defects, Panels, Pieces, Remakes, Worker }
+import ./access { Bearer, Defects, Panels, Pieces, Remakes, Sheets, Worker }
 import ./api { Paging }
 import ./cabinets { Panel }
 import ./cuts
@@ -239,6 +239,24 @@ pub fn spoil(edit tx: Tx, defect_id: Id<Defects>, patch: Rect, condemned: [Piece
 
 pub fn spoiled_by(edit tx: Tx, defect_id: Id<Defects>) -> List<Remake> {
   tx.all<Remake>("select * from {access.remakes()} where spoiled_by = {defect_id} order by id")
+}
+
+// The open remakes that can't go on with a sheet's wood as it's now recorded. It may be the panel's
+// sheet or the reserved piece's.
+pub fn unsuited_on(edit tx: Tx, sheet_id: Id<Sheets>) -> List<Remake> {
+  open = tx.all<Remake>("""
+    select * from {access.remakes()}
+    where remake.status = 'open' and exists (
+      select 1 from {access.pieces()}
+      where piece.id in (remake.old_piece_id, remake.new_piece_id) and piece.sheet_id = {sheet_id})
+    order by id
+    """)
+
+  open.filter(remake => {
+    old_piece = pieces.get(edit tx, remake.old_piece_id)
+    new_piece = pieces.get(edit tx, remake.new_piece_id)
+    not replacement.still_suits(new_piece, plan_of(edit tx, remake)?.place, old_piece)
+  })
 }
 
 data Filter is http.Query { status: Status? = none }

@@ -42,6 +42,10 @@ pub fn new_sheet(
   )
 }
 
+pub fn correct(sheet_id: Int, body: Str) -> Reply {
+  admin().post("/sheets/{sheet_id}/correct", body)
+}
+
 // The rectangle at `path` in a reply, as in "600x400 at 0,403.175".
 pub fn place(reply: Reply, path: Str = "rect") -> Text {
   mm = ["length", "width", "x", "y"].map(name => {
@@ -49,6 +53,12 @@ pub fn place(reply: Reply, path: Str = "rect") -> Text {
   })
 
   "{mm[0]}x{mm[1]} at {mm[2]},{mm[3]}"
+}
+
+// The wood at `path` in a reply, as in "birch 18 along_length".
+pub fn wood(reply: Reply, path: Str = "wood") -> Text {
+  thickness = reply.json_at("{path}.thickness").without_trailing_zeros()
+  "{reply.text_at("{path}.finish")} {thickness} {reply.text_at("{path}.grain")}"
 }
 
 fn post_cut(path: Str, dimension: Str, first: Str, kerf: Str, second: Str) -> Reply {

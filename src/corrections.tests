@@ -1,6 +1,6 @@
 // Correcting a sheet that was entered wrongly. Each condemned panel is 600 by 400.
 import keys { KeyChecks }
-import server/scenarios
+import server/scenarios { Reply }
 import ./main { with_server }
 import ./shop {
   admin, correct, cuts, new_bad_panel, new_offcut, new_sheet, place, refusal, saw, status_of,
@@ -152,5 +152,68 @@ test "a correction that an open remake couldn't go on with waits until that's ca
     expect admin().post("/remakes/1/cancel", "").status() == 200
     expect correct(sheet, `{"finish": "oak"}`).status() == 200
     expect refusal(shop.remake(panel)) == "409 no_offcut"
+  })
+}
+
+// ## Corrections that a remake doesn't stand in the way of
+
+fn finish(remake_id: Int) -> Reply { admin().post("/remakes/{remake_id}/finish", "") }
+
+test "a label, wood that's as it was, and another sheet may be corrected during a remake" {
+  with_server(() => {
+    _ = new_offcut("A", 700, 500)
+    job = shop.plan(new_bad_panel("Galaga"))
+    _ = new_sheet("B")
+    expect correct(1, `{"label": "C", "finish": "Birch", "thickness": 18}`).status() == 200
+    expect correct(2, `{"label": "D", "grain": "along_length"}`).status() == 200
+    expect correct(3, `{"finish": "oak"}`).status() == 200
+    expect admin().get("/remakes/1").body == job.body
+  })
+}
+
+test "the grain may be turned under an unplanned remake that still has room, but not under a plan" {
+  with_server(() => {
+    _ = new_offcut("A", 600, 600)
+    panel = new_bad_panel("Galaga")
+    _ = shop.plan(panel)
+    sheet = each(1, 2)
+    expect refusal(correct(sheet, `{"grain": "along_width"}`)) == "409 remake_in_the_way"
+
+    _ = admin().post("/remakes/1/cancel", "")
+    _ = shop.remake(panel)
+    expect correct(sheet, `{"grain": "along_width"}`).status() == 200
+    expect admin().get("/remakes/2").json_at("cut_to") == `{"length":400.000,"width":600.000}`
+    expect refusal(shop.saw_for(2, "width", "400", "3", "197")) == "409 too_small"
+    _ = shop.saw_for(2, "length", "400", "3", "197")
+    expect finish(2).text_at("status") == "done"
+  })
+}
+
+test "a remake from its panel's own sheet goes on, whatever that's corrected to" {
+  with_server(() => {
+    _ = saw(new_sheet("A", "1303", "400").int_at("piece_id"), "length", "600", "3", "700")
+    panel = shop.new_panel(shop.new_cabinet("Galaga"), "side", 2).int_at("id")
+    _ = shop.mark(1, "0", "0")
+    _ = if each(false, true) { shop.plan(panel) } else { shop.remake(panel) }
+
+    expect correct(1, `{"finish": "oak", "thickness": 12, "grain": "along_width"}`).status() == 200
+    sawn = shop.saw_for(1, "length", "600", "3", "97")
+    expect shop.wood(sawn, "piece.wood") == "oak 12 along_width"
+    expect finish(1).text_at("status") == "done"
+  })
+}
+
+test "a finished remake's sheets may be corrected, and the next goes by the piece now fitted" {
+  with_server(() => {
+    _ = new_offcut("A", 600, 400)
+    panel = new_bad_panel("Galaga")
+    _ = finish(shop.remake(panel).int_at("id"))
+    expect correct(1, `{"finish": "oak"}`).status() == 200
+    expect correct(2, `{"finish": "maple", "grain": "along_width"}`).status() == 200
+    expect admin().get("/remakes/1").text_at("status") == "done"
+
+    offcuts = ["birch", "maple", "oak"].map(name => new_offcut(name, 700, 700, finish: name))
+    _ = shop.mark(1, "0", "0")
+    expect shop.remake(panel).int_at("piece.id") == offcuts[2]
   })
 }

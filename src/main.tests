@@ -104,6 +104,27 @@ test "the server agrees with the model when planned and unplanned remakes share 
   }
 }
 
+test "the server agrees with the model when sheets are corrected as the work goes on" {
+  set_time_limit(5m)
+  var reached = Set<Text>()
+  for seed in 1..=8 {
+    var model = Model(seed, has_plans: true)
+    with_server(() => model.run(400, has_corrections: true))
+    reached.add_all(model.outcomes)
+  }
+
+  for outcome in [
+    "new wood under a remake",
+    "409 remake_in_the_way",
+    "409 label_taken",
+    "canceled",
+    "spoiled",
+    "done to a plan",
+  ] {
+    expect reached.has(outcome)
+  }
+}
+
 // Leaves each route something to work on. The search can't guess sizes that add up, and can only
 // replay these cuts, so they have to fit other pieces and remakes than the ones they were made on.
 fn set_up_workers(name: Str) -> Customer {

@@ -27,6 +27,7 @@ pub type Model {
   cell_size: Int,   // in thousandths of a millimeter
   has_plans: Bool,  // whether any remakes are planned
   sheets: Int = 0,
+  labels: Map<Int, Text> = Map(),  // by sheet id
   cabinets: List<Int> = [],
   boards: Map<Int, Board> = Map(),  // by piece id, until it's cut up
   defects: List<Defect> = [],
@@ -72,6 +73,12 @@ fn Board.covers(self, panel: Board) -> Bool {
     and @lines(not @has_grain_along_x).size >= panel.lines(not panel.has_grain_along_x).size
 }
 
+fn Board.grain(self) -> Str {
+  if @has_grain_along_x { "along_length" } else { "along_width" }
+}
+
+fn Board.wood(self) -> Text { "{@finish} {@thickness} {@grain()}" }
+
 fn Model.board(self, id: Int) -> Board { @boards.get(id) else panic("it hasn't been cut up") }
 fn Model.panel(self, id: Int) -> Panel { @panels.get(id) else panic("panels stay") }
 fn Model.piece_of(self, panel: Int) -> Int { @panel(panel).piece }
@@ -97,6 +104,7 @@ fn Model.add_sheet(edit self) {
   has_grain_along_x = @rng.below(2) == 0
   grain = if has_grain_along_x { "along_length" } else { "along_width" }
   id = shop.new_sheet("S{@sheets}", @mm(12), @mm(9), finish, thickness, grain).int_at("piece_id")
+  @labels[@sheets] = "S{@sheets}"
   @boards[id] = Board {
     cells: cells_in(@sheets, 0, 0, 12, 9),
     finish,
@@ -156,6 +164,7 @@ fn Model.add_side(edit self, reply: Reply, path: Str, take side: Board) {
 
 fn Model.expect_piece(self, reply: Reply, path: Str, id: Int) {
   expect shop.place(reply, "{path}.rect") == @place(id)
+  expect shop.wood(reply, "{path}.wood") == @board(id).wood()
   expect reply.text_at("{path}.status") == @status(id)
   expect reply.json_at("{path}.is_condemned") == "{@is_bad(id)}"
 }
@@ -472,6 +481,69 @@ fn Model.work_too_late(edit self) {
   @expect_refusal(reply, "409 remake_closed")
 }
 
+// Changes some of what a sheet says. Mostly it's one that an open remake depends on.
+fn Model.correct(edit self) {
+  used = @jobs.flat_map(job => [job.piece, @piece_of(job.panel)])
+  id = if not used.is_empty() and @rng.below(4) > 0 {
+    used[@rng.below(used.size)]
+  } else {
+    @any_piece()
+  }
+
+  var fixed = copy @board(id)
+  sheet = fixed.cells[0].sheet
+  var label = copy @labels.get(sheet) else panic("sheets stay")
+
+  var fields = List<Text>()
+  if @rng.below(4) == 0 {
+    label = ["A", "B", "C"][@rng.below(3)]
+    fields.push("\"label\": \"{label}\"")
+  }
+
+  if @rng.below(4) == 0 {
+    fixed.finish = if @rng.below(5) == 0 { "oak" } else { "birch" }
+    fields.push("\"finish\": \" {fixed.finish.upper_ascii()}\"")
+  }
+
+  if @rng.below(4) == 0 {
+    fixed.thickness = if @rng.below(5) == 0 { "12" } else { "18" }
+    fields.push("\"thickness\": {fixed.thickness}")
+  }
+
+  if @rng.below(2) == 0 {
+    fixed.has_grain_along_x = not fixed.has_grain_along_x
+    fields.push("\"grain\": \"{fixed.grain()}\"")
+  }
+
+  reply = shop.correct(sheet, "\{{fields.join(", ")}}")
+  if @labels.any((other, taken) => other != sheet and taken == label) {
+    return @expect_refusal(reply, "409 label_taken")
+  }
+
+  before = copy @boards
+  for each in @boards.keys().filter(each => @board(each).cells[0].sheet == sheet) {
+    @boards[each] = Board { ..copy fixed, cells: @board(each).cells, history: @board(each).history }
+  }
+
+  if @jobs.any(job => not @can_finish(job)) {
+    @boards = before
+    return @expect_refusal(reply, "409 remake_in_the_way")
+  }
+
+  expect reply.status() == 200 and reply.text_at("label") == label
+  @labels[sheet] = label
+  if used.has(id) and before.get(id) != fixed { @outcomes.add("new wood under a remake") }
+  for job in @jobs { @expect_job(admin().get("/remakes/{job.id}"), job) }
+}
+
+// Whether the panel could be sawn from the job's piece, or is just what its place would make.
+fn Model.can_finish(self, job: Job) -> Bool {
+  (board, panel) = (@board(job.piece), @board(@piece_of(job.panel)))
+  plan = job.plan else return board.covers(panel)
+  made = Board { ..copy board, cells: plan.place }
+  made.covers(panel) and panel.covers(made)
+}
+
 fn Model.expect_ancestry(self, id: Int) {
   reply = admin().get("/pieces/{id}/ancestry")
   history = List.filled_by(reply.int_at("ancestors.size"), i => {
@@ -484,14 +556,16 @@ fn Model.expect_ancestry(self, id: Int) {
   })
 
   expect history == @board(id).history
-  expect reply.text_at("sheet.label") == "S{@board(id).cells[0].sheet}"
+  expect @labels.get(@board(id).cells[0].sheet) == reply.text_at("sheet.label")
+  expect shop.wood(reply, "sheet") == @board(id).wood()
   @expect_piece(reply, "piece", id)
 }
 
-pub fn Model.run(edit self, steps: Int) {
+pub fn Model.run(edit self, steps: Int, has_corrections: Bool = false) {
   @cabinets = ["Galaga", "Joust", "Tron"].map(name => shop.new_cabinet(name))
   for step in 0..steps {
     if step % 25 == 0 { @add_sheet() }
+    if has_corrections and @rng.below(6) == 0 { @correct() }
     match @rng.below(24) {
       0..=6 => @cut()
       7..=10 => @fit()

@@ -22,6 +22,11 @@ type Act =
   | saw_for_remake
   | finish
   | cancel
+  | correct_offcut
+  | correct_panel
+  | relabel
+  | relabel_another
+  | add_sheet
 
 // The offcut is piece 2, on sheet 1. It would do for either panel, and the first one's remake has
 // reserved it, if that's to be acted on.
@@ -46,6 +51,11 @@ fn Act.send(self) -> Text {
     :saw_for_remake => shop.saw_for(1, "length", "97", "3", "600")
     :finish => admin().post("/remakes/1/finish", "")
     :cancel => admin().post("/remakes/1/cancel", "")
+    :correct_offcut => shop.correct(1, `{"finish": "oak"}`)
+    :correct_panel => shop.correct(3, `{"grain": "along_width"}`)  // the second panel's sheet
+    :relabel => shop.correct(1, `{"label": "B"}`)
+    :relabel_another => shop.correct(2, `{"label": "B"}`)
+    :add_sheet => shop.new_sheet("B")
   }
 
   if reply.status() >= 400 { return shop.refusal(reply) }
@@ -64,9 +74,10 @@ fn outcome(acts: [Act], is_planned: Bool, send_both: fn() -> List<Text>) -> Outc
     set_up(acts, is_planned)
     seen.replies = send_both()
     seen.pieces = test_db.rows("""
-      select piece.sheet_id, piece.x, piece.length, piece.status, panel.name, remake.panel_id,
-        remake.status, remake.x
+      select sheet.label, piece.x, piece.length, piece.status, panel.name, remake.panel_id,
+        remake.status, remake.x, sheet.finish, sheet.grain
       from piece
+        join sheet on sheet.id = piece.sheet_id
         left join panel on panel.piece_id = piece.id
         left join remake on remake.new_piece_id = piece.id
       order by 1, 2, 3, 4, 5, 6, 7, 8
@@ -112,6 +123,17 @@ const planned_rivals: List<(Act, Act)> = [
   (:saw_for_remake, :mark_far_end),
 ]
 
+const correction_rivals: List<(Act, Act)> = [
+  (:correct_offcut, :remake),
+  (:correct_offcut, :plan),
+  (:correct_panel, :remake),
+  (:correct_panel, :plan),
+  (:correct_offcut, :cancel),
+  (:correct_offcut, :finish),
+  (:relabel, :relabel_another),
+  (:relabel, :add_sheet),
+]
+
 fn race(acts: [Act], is_planned: Bool) {
   in_order = outcome(acts, is_planned, () => acts.map(act => act.send()))
   reversed = outcome(acts, is_planned, () => acts.reversed().map(act => act.send()).reversed())
@@ -133,4 +155,21 @@ test "so do two that ask for a planned remake, or work on one" {
   set_time_limit(2m)
   (one, other) = each(planned_rivals)
   race([one, other], is_planned: true)
+}
+
+test "so do a correction and a remake of that wood, or two that want one label" {
+  set_time_limit(2m)
+  (one, other) = each(correction_rivals)
+  race([one, other], is_planned: false)
+}
+
+test "two corrections of one sheet at once both take effect" {
+  with_server(() => {
+    _ = shop.new_sheet("A")
+    bodies: List<Text> = [`{"finish": "oak"}`, `{"thickness": 12}`]
+    statuses =
+      simulate(only: [], () => tasks.map_index(2, i => shop.correct(1, bodies[i]).status()))
+    expect statuses == [200, 200]
+    expect shop.wood(admin().get("/pieces/1")) == "oak 12 along_length"
+  })
 }

@@ -60,11 +60,22 @@ side before the far one. Send the first to `POST /remakes/:id/cut` as it is, and
 rest. Any other cut that leaves room may be recorded too, and the plan follows it. Both fields are
 null unless the remake is planned and open.
 
+## Correcting a sheet
+
+`POST /sheets/:id/correct` takes any of `label`, `finish`, `thickness` and `grain`, and leaves the
+others as they were. All of the sheet's pieces then show that wood, even those that are panels, and
+the next remake goes by it. A sheet's size can't be corrected.
+
+If an open remake would be left with the wrong wood for its panel, too little of it along the grain,
+or a place that lies the wrong way, the correction gets 409 `remake_in_the_way` and changes nothing.
+Cancel that remake, correct the sheet, and ask for the remake again.
+
 ## Routes
 
 | Route | What it does |
 |-|-|
 | `POST /sheets` | Adds a sheet, whose `grain` is `along_length` or `along_width`. The reply's `piece_id` is the whole sheet |
+| `POST /sheets/:id/correct` | Corrects a sheet's label or wood, and shows the sheet. For managers |
 | `GET /sheets`, `GET /sheets/:id` | Shows sheets |
 | `POST /pieces/:id/cut` | Records a cut of a shelved piece, and shelves its two sides |
 | `POST /pieces/:id/discard` | Throws a shelved piece away |
@@ -119,14 +130,20 @@ which rows are read or saved.
   the two (9).
 - The size to cut a replacement to is the panel's own, with its grain the same way, and just that
   size counts as cut to size.
+- After a correction, a remake counts as still suiting its panel exactly when its piece has the
+  panel's finish and thickness, and covers it with their grains in line, or if it's planned, when
+  its place is the panel's size and grain in that wood. A piece that's just such a place counts as
+  cut to size. A remake that suited a panel of the same wood still does if both are given the same
+  new wood, as when they're from one sheet (5, 9).
 
 **Checked by the database at each commit,** whichever route or program wrote the rows. These aren't
 proved, so a route that broke one would fail and save nothing.
 
 - A sheet has one whole piece, of its own size. A cut adds up, and each of its sides is saved exactly
   once, where the cut put it. A piece is cut once, and never moves (1, 2).
-- A cut, a piece, a panel or a defect is never deleted. A defect never moves, and a sheet's finish,
-  thickness and grain never change.
+- A cut, a piece, a panel or a defect is never deleted. A defect never moves, and a sheet's size
+  never changes. So a piece stays condemned, or sound, through a correction (11).
+- A piece has no finish, thickness or grain but its sheet's, since only that row stores them (10).
 - Only a shelved piece is reserved, and for one remake. A piece is at most one panel, a discarded
   piece stays discarded, and only a condemned piece leaves a cabinet (4).
 - A reserved piece has no defect in its place, or anywhere if its remake is unplanned. A piece has
@@ -134,6 +151,8 @@ proved, so a route that broke one would fail and save nothing.
   and thickness and covers it with their grains in line, and it's fitted only at the panel's size. A
   place lies within its piece, and has the panel's size and grain. A panel gets another piece only by
   finishing its remake (5).
+- When a sheet's wood changes, its open remakes are checked again in that way (5, 9). If one is
+  started at the same moment, that needs both writers to be serializable, as the server is.
 - A remake has a whole sheet only if it's planned, and was saved with `open_sheet` (8).
 - No token is stored for the admin's account (7).
 
@@ -144,13 +163,16 @@ proved, so a route that broke one would fail and save nothing.
   that were chosen (9), and that a defect beside the place leaves it open.
 - That the right defects are read for a piece, and that a defect's report names every panel, cabinet
   and offcut (3).
+- That a correction finds each open remake of its sheet, and no other, and that one that's refused
+  changes nothing.
 - That a valid request is accepted, and that what's saved is what was sent.
 - That every route refuses a token that's been replaced (7).
 - The ancestry, which side of an unplanned remake's cut stays reserved, roles, retries, and that a
   token is never saved.
 
-The tests compare the server with a plain model of the shop, and each of 30 races for one offcut
-with its two orders. They also search for a request that breaks a rule, retry an unplanned remake
-after every single fault that can be injected, run two real servers on one database, and fill a shelf
-with 50,000 offcuts, from which a remake of either kind takes about 0.3 s. Planning takes about 0.02 s
-on a sheet with 200 defects, and 0.3 s among 500 such sheets.
+The tests compare the server with a plain model of the shop, and each of 38 races for one offcut or
+label with its two orders. They also search for a request that breaks a rule, retry an unplanned
+remake after every single fault that can be injected, run two real servers on one database, and fill
+a shelf with 50,000 offcuts, from which a remake of either kind takes about 0.3 s. Planning takes
+about 0.02 s on a sheet with 200 defects, and 0.3 s among 500 such sheets. Correcting a sheet takes
+about 0.5 s if it has 1,000 open remakes, and under 0.01 s if it has none.

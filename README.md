@@ -104,37 +104,36 @@ except that each request for a token makes a new one. A 409 or a 422 has a `code
 
 The numbers are those of the rules in NOTES.md.
 
-**Proved, for every input.** Each proof is about a calculation, and stops at the SQL: none says
-which rows are read or saved.
+The rules go by a sheet's wood as it's recorded at the time. A finished remake isn't checked again,
+so after a correction a fitted replacement may not match the panel that it replaced.
+
+**Proved, for every input.** Each proof is about a calculation on the pieces and defects that were
+read from the database. None says that the right ones are read, or that the answer is saved.
 
 - A cut's measurements are accepted exactly when its sides and the blade add up to the dimension
   and leave some wood. Each side gets exactly the wood on its side of the blade (1, 2).
-- A patch counts as lying on a sheet exactly when all of it does.
-- Each defect that's read stays with its own sheet, and a piece counts as condemned exactly when
-  some of its own wood lies in one of those (3).
-- The test of whether a piece is free to cut, fit or throw away passes exactly when it's shelved.
-- Among the pieces that were read, an unplanned remake's is the smallest by area that's a sound,
-  shelved offcut of the panel's finish and thickness, and covers the panel with their grains in line.
-  Of two with the same area it's the older, going by their ids. None is picked only if there's no
-  such piece (4, 5, 6).
-- Among the pieces that were read, a planned remake's is a shelved one of the panel's finish and
-  thickness that has room. It's from the first group that has any, and is the smallest there, or the
-  older of equals. So it's never flawed while a sound offcut would do, and never a whole sheet while
-  an offcut has room or without `open_sheet`. None is picked only if none that's allowed has room
-  (4, 6, 8).
-- The place lies within that piece, has the panel's size and grain, overlaps none of the defects that
-  were read, and has the lowest `x` and then `y` of any that does (5).
-- A plan's first cut adds up and leaves the place whole on one side, and that side's plan is the rest
-  of the cuts. There are at most four, and none exactly when the piece is the place. After any cut, a
-  side that holds the place is chosen if there is one, and otherwise the choice above is made between
-  the two (9).
-- The size to cut a replacement to is the panel's own, with its grain the same way, and just that
-  size counts as cut to size.
-- After a correction, a remake counts as still suiting its panel exactly when its piece has the
-  panel's finish and thickness, and covers it with their grains in line, or if it's planned, when
-  its place is the panel's size and grain in that wood. A piece that's just such a place counts as
-  cut to size. A remake that suited a panel of the same wood still does if both are given the same
-  new wood, as when they're from one sheet (5, 9).
+- A defect counts as lying on its sheet exactly when all of it does.
+- A piece counts as condemned exactly when some of its own wood lies in a defect of its sheet (3).
+- A piece counts as free to cut, fit or throw away exactly when it's shelved.
+- An unplanned remake picks the smallest sound, shelved offcut that has the panel's finish and
+  thickness, and covers the panel with their grains in line. Of two with the same area, it picks the
+  older. It picks none only if there's no such offcut (4, 5, 6).
+- A planned remake picks a shelved piece that has the panel's finish and thickness, and has room. It
+  prefers a sound offcut, then a condemned one, and then a whole sheet, but only with `open_sheet`.
+  Within that group it picks the smallest, or the older of equals. It picks none only if no piece
+  that it may use has room (4, 6, 8).
+- The place lies within that piece, has the panel's size and grain, and overlaps no defect. Of all
+  such places, it has the lowest `x`, and then the lowest `y` (5).
+- Following a plan takes at most four cuts, each of which adds up, and ends with a piece that's
+  exactly the place (9).
+- After any cut of a planned remake's piece, the side that holds the place is picked. If neither
+  does, a side and a place are picked from the two as at the start (9).
+- The size to cut a replacement to is the panel's own, with its grain the same way. Only that size
+  counts as cut to size (5).
+- After a correction, an open remake may go on exactly when its piece has the panel's finish and
+  thickness, and the panel still fits with their grains in line. If it's planned, the place has to
+  be just the panel's size, so the plan still ends with a piece that can be fitted (5, 9).
+- A remake from the panel's own sheet may go on, whatever that sheet is corrected to.
 
 **Checked by the database at each commit,** whichever route or program wrote the rows. These aren't
 proved, so a route that broke one would fail and save nothing.
@@ -165,7 +164,8 @@ proved, so a route that broke one would fail and save nothing.
   and offcut (3).
 - That a correction finds each open remake of its sheet, and no other, and that one that's refused
   changes nothing.
-- That a valid request is accepted, and that what's saved is what was sent.
+- That a valid request is accepted, that what's saved is what was sent, and that "Birch " and "birch"
+  are kept as one finish.
 - That every route refuses a token that's been replaced (7).
 - The ancestry, which side of an unplanned remake's cut stays reserved, roles, retries, and that a
   token is never saved.

@@ -1,9 +1,9 @@
 // Correcting a sheet that was entered wrongly. Each condemned panel is 600 by 400.
 import keys { KeyChecks }
-import server/scenarios { Reply }
+import server/scenarios
 import ./main { with_server }
 import ./shop {
-  admin, correct, cuts, new_bad_panel, new_offcut, new_sheet, place, refusal, saw, status_of,
+  admin, correct, cuts, finish, new_bad_panel, new_offcut, new_sheet, place, refusal, saw, status_of,
 }
 
 with scenarios
@@ -156,8 +156,6 @@ test "a correction that an open remake couldn't go on with waits until that's ca
 }
 
 // ## Corrections that a remake doesn't stand in the way of
-
-fn finish(remake_id: Int) -> Reply { admin().post("/remakes/{remake_id}/finish", "") }
 
 test "a label, wood that's as it was, and another sheet may be corrected during a remake" {
   with_server(() => {

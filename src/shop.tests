@@ -128,6 +128,14 @@ pub fn plan(panel_id: Int, kerf: Str = "3", open_sheet: Bool = false) -> Reply {
   admin().post("/panels/{panel_id}/planned-remakes", "\{\"kerf\": {kerf}{options}}")
 }
 
+pub fn finish(remake_id: Int) -> Reply { admin().post("/remakes/{remake_id}/finish", "") }
+pub fn cancel(remake_id: Int) -> Reply { admin().post("/remakes/{remake_id}/cancel", "") }
+
+// A remake's `cut_to`, as in "600x400".
+pub fn cut_to(job: Reply) -> Text {
+  ["length", "width"].map(name => job.json_at("cut_to.{name}").without_trailing_zeros()).join("x")
+}
+
 // A planned remake's cuts, as in ["width 400/3/97", "length 147/3/1350"].
 pub fn cuts(job: Reply) -> List<Text> {
   List.filled_by(job.int_at("cuts.size"), i => {

@@ -3,7 +3,8 @@ import keys { KeyChecks }
 import server/scenarios
 import ./main { with_server }
 import ./shop {
-  admin, correct, cuts, finish, new_bad_panel, new_offcut, new_sheet, place, refusal, saw, status_of,
+  admin, correct, cuts, finish, new_bad_panel, new_offcut, new_sheet, place, refusal, saw,
+  status_of,
 }
 
 with scenarios

@@ -422,5 +422,54 @@ pub Migrations is db.Schema {
         """,
     ).ignorable(),
     db_rules.drop("sheet_keeps_its_wood").ignorable(),
+
+    // A panel's wood and size are those of its first piece, which its oldest remake set out to
+    // replace. So both of the checks above go by that, and not by the piece that's now fitted.
+    db.step(
+      "remake_by_panel",
+      "create index concurrently if not exists remake_by_panel on remake (panel_id, id)",
+    ),
+    db_rules.on_delete("remake_is_kept", "remake", "false"),
+    db.step(
+      "suits_its_panels_first_piece",
+      """
+        create view first_blank as
+          select oldest.panel_id, blank.*
+          from remake oldest join blank on blank.id = oldest.old_piece_id
+          where oldest.id = (select min(id) from remake where panel_id = oldest.panel_id);
+
+        create or replace function suits_its_panel() returns trigger language plpgsql as $$
+        begin
+          perform from blank offcut join sheet on sheet.id = offcut.sheet_id, first_blank wanted
+          where offcut.id = new.new_piece_id and wanted.panel_id = new.panel_id
+            and (offcut.parent_id is not null or new.open_sheet)
+            and (offcut.finish, offcut.thickness) = (wanted.finish, wanted.thickness)
+            and offcut.along_grain >= wanted.along_grain
+            and offcut.across_grain >= wanted.across_grain
+            and (new.status <> 'done'
+              or (offcut.along_grain, offcut.across_grain)
+                = (wanted.along_grain, wanted.across_grain))
+            and (new.kerf is null
+              or offcut.x <= new.x and new.x + new.length <= offcut.x + offcut.length
+                and offcut.y <= new.y and new.y + new.width <= offcut.y + offcut.width
+                and case sheet.grain
+                  when 'along_length'
+                    then (new.length, new.width) = (wanted.along_grain, wanted.across_grain)
+                  else (new.width, new.length) = (wanted.along_grain, wanted.across_grain)
+                  end);
+          if not found then raise sqlstate '23R01' using constraint = tg_name; end if;
+          return null;
+        end $$;
+
+        create or replace function check_open_remakes() returns trigger language plpgsql as $$
+        begin
+          update remake set status = status
+          where status = 'open' and new.id in (
+            (select sheet_id from piece where id = remake.new_piece_id),
+            (select sheet_id from first_blank where panel_id = remake.panel_id));
+          return null;
+        end $$
+        """,
+    ),
   ]
 }

@@ -391,6 +391,36 @@ test "the database refuses to turn the grain under a place, though its piece is 
   })
 }
 
+// Panel 1 began as piece 1, on sheet 1, and now has piece 3, on sheet 2.
+fn remake_a_panel() {
+  _ = new_bad_panel("Galaga")
+  _ = new_offcut("fitted", 600, 400)
+  expect shop.finish(shop.remake(1).int_at("id")).status() == 200
+}
+
+// Reserves piece 5 to replace piece 3.
+const second_remake: Sql = """
+  with taken as (update piece set status = 'reserved' where id = 5)
+  insert into remake values (9, 1, 'open', 3, 5)
+  """
+
+test "the database judges a later replacement by the panel's first piece, and not by the last" {
+  with_server(() => {
+    remake_a_panel()
+    _ = new_offcut("next", 700, 500)
+    _ = shop.mark(2, "0", "0")
+    wrong = each(`{"finish": "oak"}`, `{"thickness": 12}`, `{"grain": "along_width"}`)
+    for sheet in [2, 3] { expect shop.correct(sheet, wrong).status() == 200 }
+    expect_refused("suits_its_panel", second_remake)
+    expect_refused("remake_is_kept", "delete from remake")
+
+    expect shop.correct(1, wrong).status() == 200
+    expect_allowed(second_remake)
+    expect_allowed("update sheet set finish = 'maple' where id = 2")
+    expect_refused("suits_its_panel", "update sheet set finish = 'maple' where id = 1")
+  })
+}
+
 // A shop as the first release could leave it. Piece 3 was thrown away, and one panel has been
 // remade from piece 4. The other's remake has reserved piece 7, whose grain runs the other way.
 const old_shop: Sql = """

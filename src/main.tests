@@ -115,6 +115,8 @@ test "the server agrees with the model when sheets are corrected as the work goe
 
   for outcome in [
     "new wood under a remake",
+    "replaced sound wrong wood",
+    "replaced flawed wrong wood",
     "409 remake_in_the_way",
     "409 label_taken",
     "canceled",

@@ -8,7 +8,7 @@ import ./shop { admin }
 data Cell { sheet: Int, x: Int, y: Int }
 data Plan { kerf: Int, place: List<Cell> }
 data Job { id: Int, panel: Int, piece: Int, plan: Plan? = none }
-data Panel { cabinet: Int, piece: Int }
+data Panel { cabinet: Int, piece: Int, first: Board }  // `first` outlasts its piece.
 data Defect { id: Int, cells: List<Cell>, spoiled_jobs: List<Int> }
 
 // A blade takes out `kerf` lines of cells, after the `first` lines and before the `second`.
@@ -73,6 +73,9 @@ fn Board.covers(self, panel: Board) -> Bool {
     and @lines(not @has_grain_along_x).size >= panel.lines(not panel.has_grain_along_x).size
 }
 
+fn Board.is_like(self, other: Board) -> Bool { @covers(other) and other.covers(self) }
+fn Board.sheet(self) -> Int { @cells[0].sheet }
+
 fn Board.grain(self) -> Str {
   if @has_grain_along_x { "along_length" } else { "along_width" }
 }
@@ -82,6 +85,7 @@ fn Board.wood(self) -> Text { "{@finish} {@thickness} {@grain()}" }
 fn Model.board(self, id: Int) -> Board { @boards.get(id) else panic("it hasn't been cut up") }
 fn Model.panel(self, id: Int) -> Panel { @panels.get(id) else panic("panels stay") }
 fn Model.piece_of(self, panel: Int) -> Int { @panel(panel).piece }
+fn Model.wanted(self, panel: Int) -> Board { @panel(panel).first }
 
 fn Model.is_flawed(self, board: Board) -> Bool {
   @defects.any(defect => board.has_any(defect.cells))
@@ -93,6 +97,10 @@ fn Model.status(self, id: Int) -> Str {
   if @discarded.has(id) { return "discarded" }
   if @panels.values().any(panel => panel.piece == id) { return "fitted" }
   if @jobs.any(job => job.piece == id) { "reserved" } else { "shelved" }
+}
+
+fn Model.is_misfitted(self, panel: Int) -> Bool {
+  not @board(@piece_of(panel)).is_like(@wanted(panel))
 }
 
 fn Model.any_piece(edit self) -> Int { @boards.keys()[@rng.below(@boards.size)] }
@@ -180,7 +188,7 @@ fn Model.fit(edit self) {
   reply = shop.new_panel(cabinet, "panel {@panels.size}", id)
   if @status(id) != "shelved" { return @expect_refusal(reply, "409 {@status(id)}") }
   if @is_bad(id) { return @expect_refusal(reply, "409 condemned") }
-  @panels[reply.int_at("id")] = Panel { cabinet, piece: id }
+  @panels[reply.int_at("id")] = Panel { cabinet, piece: id, first: @board(id) }
 }
 
 fn Model.discard(edit self) {
@@ -248,15 +256,18 @@ fn Model.remake(edit self) {
   is_planned = @has_plans and @rng.below(4) > 0
   (kerf, open_sheet) = if is_planned { (1 + @rng.below(3), @rng.below(2) == 0) } else { (0, false) }
   reply = if is_planned { shop.plan(panel, @mm(kerf), open_sheet) } else { shop.remake(panel) }
-  if not @is_bad(@piece_of(panel)) { return @expect_refusal(reply, "409 panel_is_sound") }
   if @jobs.any(job => job.panel == panel) { return @expect_refusal(reply, "409 already_remaking") }
+  if not @is_bad(@piece_of(panel)) and not @is_misfitted(panel) {
+    return @expect_refusal(reply, "409 panel_is_sound")
+  }
+
   if is_planned { return @plan(reply, panel, kerf, open_sheet) }
 
   usable = @boards.keys().filter(id => {
     @status(id) == "shelved"
       and not @board(id).history.is_empty()
       and not @is_bad(id)
-      and @board(id).covers(@board(@piece_of(panel)))
+      and @board(id).covers(@wanted(panel))
   })
 
   piece = usable.min_by(id => (@board(id).cells.size, id))
@@ -303,12 +314,12 @@ fn Model.choose(self, boards: [Board], panel: Int) -> (Int, List<Cell>)? {
 
 // Lays the panel on each cell of the board in turn, until it's all on good wood.
 fn Model.room(self, board: Board, panel: Int) -> List<Cell>? {
-  bad = @board(@piece_of(panel))
-  if not board.covers(bad) { return none }
+  wanted = @wanted(panel)
+  if not board.covers(wanted) { return none }
 
   good = Set.of(board.cells).difference(Set.of(@defects.flat_map(defect => defect.cells)))
-  is_turned = board.has_grain_along_x != bad.has_grain_along_x
-  (length, width) = (bad.lines(not is_turned).size, bad.lines(is_turned).size)
+  is_turned = board.has_grain_along_x != wanted.has_grain_along_x
+  (length, width) = (wanted.lines(not is_turned).size, wanted.lines(is_turned).size)
   board.cells
     .sorted_by(cell => (cell.x, cell.y))
     .map(corner => cells_in(corner.sheet, corner.x, corner.y, length, width))
@@ -353,7 +364,7 @@ fn Model.expect_job(self, reply: Reply, job: Job) {
 
 // How many lines of the reserved piece the panel takes, with their grains in line.
 fn Model.needed(self, job: Job, is_x: Bool) -> Int {
-  (board, panel) = (@board(job.piece), @board(@piece_of(job.panel)))
+  (board, panel) = (@board(job.piece), @wanted(job.panel))
   panel.lines(is_x == (board.has_grain_along_x == panel.has_grain_along_x)).size
 }
 
@@ -426,7 +437,7 @@ fn Model.cut_for(edit self, job: Job, stroke: Stroke) {
 // Which side stays reserved. If the job needs a new place, this gives it one.
 fn Model.side_kept(edit self, edit job: Job, sides: [Board]) -> Int? {
   edit plan = job.plan else {
-    usable = [0, 1].filter(i => sides[i].covers(@board(@piece_of(job.panel))))
+    usable = [0, 1].filter(i => sides[i].covers(@wanted(job.panel)))
     kept = try usable.min_by(i => (sides[i].cells.size, i))
     @outcomes.add("kept the {["near", "far"][kept]} side of {usable.size}")
     return kept
@@ -449,7 +460,7 @@ fn Model.side_kept(edit self, edit job: Job, sides: [Board]) -> Int? {
 
 fn Model.finish(edit self, job: Job) {
   reply = admin().post("/remakes/{job.id}/finish", "")
-  if @board(job.piece).cells.size > @board(@piece_of(job.panel)).cells.size {
+  if @board(job.piece).cells.size > @wanted(job.panel).cells.size {
     return @expect_refusal(reply, "409 not_cut_to_size")
   }
 
@@ -459,7 +470,14 @@ fn Model.finish(edit self, job: Job) {
     @outcomes.add("done to a plan")
   }
 
-  @panels[job.panel] = Panel { ..@panel(job.panel), piece: job.piece }
+  if @is_misfitted(job.panel) {
+    @outcomes.add(
+      "replaced {if @is_bad(@piece_of(job.panel)) { "flawed" } else { "sound" }} wrong wood"
+    )
+  }
+
+  @panels[job.panel] = Panel { ..copy @panel(job.panel), piece: job.piece }
+  expect not @is_misfitted(job.panel)
   @close(job.id, "done")
 }
 
@@ -481,17 +499,22 @@ fn Model.work_too_late(edit self) {
   @expect_refusal(reply, "409 remake_closed")
 }
 
-// Changes some of what a sheet says. Mostly it's one that an open remake depends on.
+// Changes some of what a sheet says. Mostly it's one that a remake depends on, or has been made
+// from.
 fn Model.correct(edit self) {
-  used = @jobs.flat_map(job => [job.piece, @piece_of(job.panel)])
-  id = if not used.is_empty() and @rng.below(4) > 0 {
-    used[@rng.below(used.size)]
+  used = @jobs.flat_map(job => [@board(job.piece), @wanted(job.panel)])
+  replacements = @panels.values()
+    .filter(panel => @board(panel.piece).sheet() != panel.first.sheet())
+    .map(panel => @board(panel.piece))
+  aims = used + replacements
+  target = if not aims.is_empty() and @rng.below(4) > 0 {
+    aims[@rng.below(aims.size)]
   } else {
-    @any_piece()
+    @board(@any_piece())
   }
 
-  var fixed = copy @board(id)
-  sheet = fixed.cells[0].sheet
+  var fixed = copy target
+  sheet = fixed.sheet()
   var label = copy @labels.get(sheet) else panic("sheets stay")
 
   var fields = List<Text>()
@@ -520,28 +543,36 @@ fn Model.correct(edit self) {
     return @expect_refusal(reply, "409 label_taken")
   }
 
-  before = copy @boards
-  for each in @boards.keys().filter(each => @board(each).cells[0].sheet == sheet) {
-    @boards[each] = Board { ..copy fixed, cells: @board(each).cells, history: @board(each).history }
-  }
-
+  @set_wood(fixed)
   if @jobs.any(job => not @can_finish(job)) {
-    @boards = before
+    @set_wood(target)
     return @expect_refusal(reply, "409 remake_in_the_way")
   }
 
   expect reply.status() == 200 and reply.text_at("label") == label
   @labels[sheet] = label
-  if used.has(id) and before.get(id) != fixed { @outcomes.add("new wood under a remake") }
+  if used.has(target) and target != fixed { @outcomes.add("new wood under a remake") }
   for job in @jobs { @expect_job(admin().get("/remakes/{job.id}"), job) }
+}
+
+// Gives this board's wood to all that has come from its sheet.
+fn Model.set_wood(edit self, sample: Board) {
+  for id in @boards.keys() { @boards[id] = @board(id).with_wood_of(sample) }
+  for id in @panels.keys() {
+    @panels[id] = Panel { ..copy @panel(id), first: @wanted(id).with_wood_of(sample) }
+  }
+}
+
+fn Board.with_wood_of(self, sample: Board) -> Board {
+  if @sheet() != sample.sheet() { return self }
+  Board { ..copy sample, cells: @cells, history: @history }
 }
 
 // Whether the panel could be sawn from the job's piece, or is just what its place would make.
 fn Model.can_finish(self, job: Job) -> Bool {
-  (board, panel) = (@board(job.piece), @board(@piece_of(job.panel)))
+  (board, panel) = (@board(job.piece), @wanted(job.panel))
   plan = job.plan else return board.covers(panel)
-  made = Board { ..copy board, cells: plan.place }
-  made.covers(panel) and panel.covers(made)
+  Board { ..copy board, cells: plan.place }.is_like(panel)
 }
 
 fn Model.expect_ancestry(self, id: Int) {
@@ -556,7 +587,7 @@ fn Model.expect_ancestry(self, id: Int) {
   })
 
   expect history == @board(id).history
-  expect @labels.get(@board(id).cells[0].sheet) == reply.text_at("sheet.label")
+  expect @labels.get(@board(id).sheet()) == reply.text_at("sheet.label")
   expect shop.wood(reply, "sheet") == @board(id).wood()
   @expect_piece(reply, "piece", id)
 }

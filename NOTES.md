@@ -2,14 +2,7 @@
 
 ## Open questions about the spec
 
-- **What if a correction would leave an open remake with the wrong wood?** The ticket doesn't say,
-  and rules 5 and 9 have to hold, so we refuse it with 409 `remake_in_the_way`, which counts
-  such remakes and names the oldest. Cancel them, correct the sheet, and ask for them again. That
-  goes for the panel's sheet and for the reserved piece's. The other way would be to cancel them
-  unasked, but then a slip in a correction would end work at the saw, and nobody would be told.
-- **What if a correction shows that a finished remake used the wrong wood?** We accept it, since the
-  ticket allows one after pieces have become panels. So rule 5 holds until a replacement is fitted.
-  Nothing points that panel out, and it can't be remade unless a defect is marked in it.
+None.
 
 ## Rules that must always hold
 
@@ -34,6 +27,9 @@
    and grain, at the place, unless a defect is marked there meanwhile.
 10. A sheet and all of its pieces always show the same finish, thickness and grain.
 11. A correction never moves or resizes a piece, or changes whether it's condemned.
+12. However often a panel is remade, a replacement is fitted only with the wood and size of the
+    panel's first piece, as that piece's sheet then stands. That's the panel's wood and size in all
+    of these rules.
 
 ## Other rules
 
@@ -49,6 +45,8 @@
   one would now do.
 - A remake's `cut_to` goes by the grains as they're now recorded, even once it's closed. So a
   correction may turn it.
+- A correction that shows a finished remake to be wrong is accepted, and nothing points that panel
+  out. A square piece whose grain is turned isn't wrong.
 - A condemned piece may be cut, and each side is then judged by its own rectangle.
 - A planned remake may use the sound part of a panel that's been taken out. If that was a whole
   sheet, it still counts as one, and needs `open_sheet`.
@@ -63,7 +61,8 @@
 - A label, a finish or a name has 1 to 100 characters as it's typed, and a defect's note up to 1,000.
 - The blade's width is more than 0. A size with over three places is refused, so a 3/32 inch blade
   (2.38125 mm) has to be rounded.
-- A panel has one open remake at a time, of either kind.
+- A panel has one open remake at a time, of either kind. Asking for another gets `already_remaking`,
+  even if a correction has since made the fitted piece right.
 - When an unplanned remake's piece is cut, the smaller side that still covers the panel stays
   reserved. If neither does, the cut is refused until the remake is canceled.
 - When a planned remake's piece is cut, the side that holds the place stays reserved. If the blade
@@ -71,7 +70,7 @@
   of the shelf isn't looked at, and if neither side has room, the cut is refused.
 - A plan keeps the `kerf` that it was asked for with, whatever blade a recorded cut had.
 - A remake is finished only once its piece is exactly the panel's size. The old piece then goes on
-  the shelf, still condemned.
+  the shelf, condemned or sound as it was. If it's sound, it may be fitted again.
 - A defect in a planned remake's place, or anywhere in an unplanned one's piece, spoils the remake
   and shelves the piece. The defect's report lists that remake, with its panel's id, and the panel's
   next remake has to be asked for.

@@ -70,6 +70,14 @@ If an open remake would be left with the wrong wood for its panel, too little of
 or a place that lies the wrong way, the correction gets 409 `remake_in_the_way` and changes nothing.
 Cancel that remake, correct the sheet, and ask for the remake again.
 
+A panel's finish, thickness, and size along and across the grain are those of the piece that it was
+first recorded with, as that piece's sheet now stands. Every remake goes by them. If a correction
+shows that a fitted replacement differs in any of them, the panel may be remade without a defect.
+That remake goes on even if another correction makes the fitted piece right again, and finishing it
+shelves that piece, still sound.
+
+A panel that's recorded with the wrong piece is final. No route changes its first piece.
+
 ## Routes
 
 | Route | What it does |
@@ -86,7 +94,7 @@ Cancel that remake, correct the sheet, and ask for the remake again.
 | `GET /cabinets/:id/panels`, `GET /panels/:id` | Shows panels, each with its piece's id |
 | `POST /sheets/:id/defects` | Marks a bad patch, and names the panels, cabinets, offcuts and remakes affected. For inspectors and managers |
 | `GET /sheets/:id/defects`, `GET /defects/:id` | Lists a sheet's defects, or shows what one affects now |
-| `POST /panels/:id/remakes` | Reserves an offcut for a condemned panel, and gives the size to cut it to |
+| `POST /panels/:id/remakes` | Reserves an offcut for a panel that's condemned or the wrong wood, and gives the size to cut it to |
 | `POST /panels/:id/planned-remakes` | The same, but the piece may be flawed or a whole sheet, and it also gives a place and the cuts |
 | `POST /remakes/:id/cut` | Records a cut of the reserved piece |
 | `POST /remakes/:id/finish`, `POST /remakes/:id/cancel` | Fits the reserved piece, or puts it back on the shelf |
@@ -105,7 +113,7 @@ except that each request for a token makes a new one. A 409 or a 422 has a `code
 The numbers are those of the rules in NOTES.md.
 
 The rules go by a sheet's wood as it's recorded at the time. A finished remake isn't checked again,
-so after a correction a fitted replacement may not match the panel that it replaced.
+so after a correction a fitted replacement may not match its panel until that's remade.
 
 **Proved, for every input.** Each proof is about a calculation on the pieces and defects that were
 read from the database. None says that the right ones are read, or that the answer is saved.
@@ -130,6 +138,8 @@ read from the database. None says that the right ones are read, or that the answ
   does, a side and a place are picked from the two as at the start (9).
 - The size to cut a replacement to is the panel's own, with its grain the same way. Only that size
   counts as cut to size (5).
+- A fitted piece counts as the wrong wood exactly when its finish, its thickness, or its size along
+  or across the grain isn't the panel's.
 - After a correction, an open remake may go on exactly when its piece has the panel's finish and
   thickness, and the panel still fits with their grains in line. If it's planned, the place has to
   be just the panel's size, so the plan still ends with a piece that can be fitted (5, 9).
@@ -140,16 +150,17 @@ proved, so a route that broke one would fail and save nothing.
 
 - A sheet has one whole piece, of its own size. A cut adds up, and each of its sides is saved exactly
   once, where the cut put it. A piece is cut once, and never moves (1, 2).
-- A cut, a piece, a panel or a defect is never deleted. A defect never moves, and a sheet's size
+- A cut, a piece, a panel, a defect or a remake is never deleted. A defect never moves, and a sheet's size
   never changes. So a piece stays condemned, or sound, through a correction (11).
 - A piece has no finish, thickness or grain but its sheet's, since only that row stores them (10).
-- Only a shelved piece is reserved, and for one remake. A piece is at most one panel, a discarded
-  piece stays discarded, and only a condemned piece leaves a cabinet (4).
+- Only a shelved piece is reserved, and for one remake. A piece is at most one panel, and a
+  discarded piece stays discarded (4).
+- A remake begins only if its panel's piece is condemned or the wrong wood.
 - A reserved piece has no defect in its place, or anywhere if its remake is unplanned. A piece has
   none at the moment that it's fitted. Whenever a remake is written, its piece has its panel's finish
   and thickness and covers it with their grains in line, and it's fitted only at the panel's size. A
   place lies within its piece, and has the panel's size and grain. A panel gets another piece only by
-  finishing its remake (5).
+  finishing its remake. All of that goes by the panel's first piece (5, 12).
 - When a sheet's wood changes, its open remakes are checked again in that way (5, 9). If one is
   started at the same moment, that needs both writers to be serializable, as the server is.
 - A remake has a whole sheet only if it's planned, and was saved with `open_sheet` (8).
@@ -162,6 +173,7 @@ proved, so a route that broke one would fail and save nothing.
   that were chosen (9), and that a defect beside the place leaves it open.
 - That the right defects are read for a piece, and that a defect's report names every panel, cabinet
   and offcut (3).
+- That the piece which the proved calculations take for the panel is its first (12).
 - That a correction finds each open remake of its sheet, and no other, and that one that's refused
   changes nothing.
 - That a valid request is accepted, that what's saved is what was sent, and that "Birch " and "birch"

@@ -202,7 +202,7 @@ test "a remake from its panel's own sheet goes on, whatever that's corrected to"
   })
 }
 
-test "a finished remake's sheets may be corrected, and the next goes by the piece now fitted" {
+test "a finished remake's sheets may be corrected, and the next goes by the first piece" {
   with_server(() => {
     _ = new_offcut("A", 600, 400)
     panel = new_bad_panel("Galaga")
@@ -213,6 +213,7 @@ test "a finished remake's sheets may be corrected, and the next goes by the piec
 
     offcuts = ["birch", "maple", "oak"].map(name => new_offcut(name, 700, 700, finish: name))
     _ = shop.mark(1, "0", "0")
-    expect shop.remake(panel).int_at("piece.id") == offcuts[2]
+    job = shop.remake(panel)
+    expect job.int_at("piece.id") == offcuts[1] and shop.cut_to(job) == "400x600"
   })
 }

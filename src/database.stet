@@ -471,5 +471,58 @@ pub Migrations is db.Schema {
         end $$
         """,
     ),
+
+    // A sound piece may come out of a cabinet if it's the wrong wood. That's judged when its remake
+    // begins, since a correction may put it right meanwhile.
+    db.step(
+      "remake_is_called_for",
+      """
+        create function remake_is_called_for() returns trigger language plpgsql as $$
+        begin
+          perform from blank fitted, first_blank wanted
+          where fitted.id = new.old_piece_id and wanted.panel_id = new.panel_id
+            and ((fitted.finish, fitted.thickness, fitted.along_grain, fitted.across_grain)
+                <> (wanted.finish, wanted.thickness, wanted.along_grain, wanted.across_grain)
+              or exists (
+                select 1 from defect d
+                where d.sheet_id = fitted.sheet_id
+                  and d.x < fitted.x + fitted.length and fitted.x < d.x + d.length
+                  and d.y < fitted.y + fitted.width and fitted.y < d.y + d.width));
+          if not found then raise sqlstate '23R01' using constraint = tg_name; end if;
+          return null;
+        end $$;
+
+        create constraint trigger remake_is_called_for after insert on remake
+          initially deferred for each row execute function remake_is_called_for()
+        """,
+    ),
+    db_rules.on_update(
+      "only_sound_piece_is_fitted",
+      "piece",
+      """
+        new.status <> 'fitted' or old.status = 'fitted' or not exists (
+          select 1 from defect d
+          where d.sheet_id = new.sheet_id
+            and d.x < new.x + new.length and new.x < d.x + d.length
+            and d.y < new.y + new.width and new.y < d.y + d.width)
+        """,
+    ),
+    db_rules.drop("sound_in_and_condemned_out"),
+
+    // Such a piece may be fitted again, so an earlier remake mustn't serve for a second swap.
+    db_rules.on_update(
+      "panel_changes_by_its_last_remake",
+      "panel",
+      """
+        new.piece_id = old.piece_id or exists (
+          select 1 from remake r
+          where r.panel_id = new.id and r.status = 'done'
+            and r.old_piece_id = old.piece_id and r.new_piece_id = new.piece_id
+            and not exists (
+              select 1 from remake later
+              where later.panel_id = new.id and later.status = 'done' and later.id > r.id))
+        """,
+    ),
+    db_rules.drop("panel_changes_by_a_remake"),
   ]
 }

@@ -206,7 +206,7 @@ test "the database refuses to give a panel another piece, except by finishing it
     _ = new_bad_panel("Galaga")  // Piece 2 would do to replace piece 3.
     _ = new_bad_panel("Joust")
     expect_refused(
-      "panel_changes_by_a_remake",
+      "panel_changes_by_its_last_remake",
       """
         with fitted as (update piece set status = 'fitted' where id = 2),
           shelved as (update piece set status = 'shelved' where id = 3)
@@ -247,12 +247,12 @@ test "the database refuses to give a panel another piece, except by finishing it
   })
 }
 
-test "the database refuses to fit a condemned piece, or to take out a sound one" {
+test "the database refuses to fit a condemned piece, or to take out a sound one of the right wood" {
   with_server(() => {
     _ = new_offcut("A", 600, 400)
     _ = shop.new_panel(shop.new_cabinet("Galaga"), "side", new_offcut("B", 600, 400))
     expect_refused(
-      "sound_in_and_condemned_out",
+      "remake_is_called_for",
       """
         do $$ begin
           insert into remake values (9, 1, 'open', 4, 2);
@@ -266,7 +266,7 @@ test "the database refuses to fit a condemned piece, or to take out a sound one"
 
     _ = shop.mark(1, "599.999", "390", "1")
     expect_refused(
-      "sound_in_and_condemned_out",
+      "only_sound_piece_is_fitted",
       """
         with fitted as (update piece set status = 'fitted' where id = 2)
         insert into panel values (9, 1, 'back', 2)
@@ -418,6 +418,29 @@ test "the database judges a later replacement by the panel's first piece, and no
     expect_allowed(second_remake)
     expect_allowed("update sheet set finish = 'maple' where id = 2")
     expect_refused("suits_its_panel", "update sheet set finish = 'maple' where id = 1")
+  })
+}
+
+test "the database lets a sound piece out only by a remake that began while it was the wrong wood" {
+  with_server(() => {
+    remake_a_panel()
+    _ = new_offcut("next", 600, 400)
+    expect_refused("remake_is_called_for", second_remake)
+
+    // Piece 5 takes the place of piece 3, which is put right, and takes it back.
+    _ = shop.correct(2, `{"finish": "oak"}`)
+    expect shop.finish(shop.remake(1).int_at("id")).int_at("new_piece_id") == 5
+    _ = shop.correct(2, `{"finish": "birch"}`)
+    _ = shop.correct(3, `{"finish": "oak"}`)
+    expect shop.finish(shop.remake(1).int_at("id")).int_at("new_piece_id") == 3
+    expect_refused(
+      "panel_changes_by_its_last_remake",
+      """
+        with fitted as (update piece set status = 'fitted' where id = 5),
+          shelved as (update piece set status = 'shelved' where id = 3)
+        update panel set piece_id = 5
+        """,
+    )
   })
 }
 

@@ -1,4 +1,4 @@
-// Remaking a condemned panel from an offcut, which is reserved for as long as the remake is open.
+// Remaking a panel from an offcut, which is reserved for as long as the remake is open.
 // A planned remake also has a place in its piece, and only that has to be sound.
 import error
 import format { Flat }
@@ -72,33 +72,48 @@ fn plan_of(edit tx: Tx, remake: Remake) -> Plan? {
     """)
 }
 
+// The piece that a panel was first recorded with, which says what wood and size it should be. A
+// panel only gets another piece by a remake, so that's the one that its oldest remake set out to
+// replace.
+fn original_of(edit tx: Tx, id: Id<Panels>) -> Piece {
+  row.required(tx.one<Piece>("""
+    select * from {pieces.rows()} as piece
+    where piece.id = coalesce(
+      (select old_piece_id from {access.remakes()} where panel_id = {id} order by remake.id limit 1),
+      (select piece_id from {access.panels()} where panel.id = {id}))
+    """))
+}
+
 fn job(edit tx: Tx, remake: Remake) -> Job {
-  old_piece = pieces.get(edit tx, remake.old_piece_id)
+  original = original_of(edit tx, remake.panel_id)
   new_piece = pieces.get(edit tx, remake.new_piece_id)
   open_plan = plan_of(edit tx, remake)
   Job {
     remake: Flat(remake),
     piece: pieces.inspect(edit tx, new_piece),
-    cut_to: replacement.target(new_piece, old_piece),
+    cut_to: replacement.target(new_piece, original),
     place: open_plan?.place,
     cuts: open_plan.map(plan => plan.cuts(new_piece.rect)),
   }
 }
 
-// The panel's piece, if it needs a remake and doesn't have one.
-fn piece_to_replace(edit tx: Tx, id: Id<Panels>) -> Piece {
-  panel = cabinets.get_panel(edit tx, id)
-  old_piece = pieces.get(edit tx, panel.piece_id)
-  if not pieces.inspect(edit tx, old_piece).is_condemned {
-    fail error.conflict("No defect has been marked in that panel.", code: "panel_is_sound")
-  }
+data Need { old_piece_id: Id<Pieces>, original: Piece }
 
+// What to replace, and what to match, if the panel needs a remake and doesn't have one.
+fn need_of(edit tx: Tx, id: Id<Panels>) -> Need {
+  panel = cabinets.get_panel(edit tx, id)
   if tx.one<Int>("select id from {access.remakes()} where panel_id = {id} and status = 'open'")
       is not none {
     fail error.conflict("That panel is already being remade.", code: "already_remaking")
   }
 
-  old_piece
+  fitted = pieces.get(edit tx, panel.piece_id)
+  original = original_of(edit tx, id)
+  if replacement.is_like(fitted, original) and not pieces.inspect(edit tx, fitted).is_condemned {
+    fail error.conflict("No defect has been marked in that panel.", code: "panel_is_sound")
+  }
+
+  Need { old_piece_id: fitted.id, original }
 }
 
 fn no_offcut() -> error.Error {
@@ -106,13 +121,13 @@ fn no_offcut() -> error.Error {
 }
 
 fn start_remake(_: Worker, edit tx: Tx, id: Id<Panels>) -> Created<Job> {
-  old_piece = piece_to_replace(edit tx, id)
-  offcuts = shelved_like(edit tx, old_piece)
-  offcut = reserve_best(edit tx, offcuts, old_piece) else fail no_offcut()
+  Need { old_piece_id, original } = need_of(edit tx, id)
+  offcuts = shelved_like(edit tx, original)
+  offcut = reserve_best(edit tx, offcuts, original) else fail no_offcut()
 
   remake = row.required(tx.execute_one<Remake>("""
     insert into {access.remakes()} (panel_id, status, old_piece_id, new_piece_id)
-    values ({id}, 'open', {old_piece.id}, {offcut.id}) returning *
+    values ({id}, 'open', {old_piece_id}, {offcut.id}) returning *
     """))
   Created(job(edit tx, remake))
 }
@@ -120,17 +135,17 @@ fn start_remake(_: Worker, edit tx: Tx, id: Id<Panels>) -> Created<Job> {
 data NewPlan is Json { kerf: Extent, open_sheet: Bool = false }
 
 fn start_planned_remake(_: Worker, edit tx: Tx, id: Id<Panels>, new: NewPlan) -> Created<Job> {
-  old_piece = piece_to_replace(edit tx, id)
-  shelf = shelved_like(edit tx, old_piece)
+  Need { old_piece_id, original } = need_of(edit tx, id)
+  shelf = shelved_like(edit tx, original)
   patches = pieces.patches_for(edit tx, shelf)
   Choice { piece, place } =
-    replacement.choose(shelf, old_piece, patches, new.open_sheet) else fail no_offcut()
+    replacement.choose(shelf, original, patches, new.open_sheet) else fail no_offcut()
 
   pieces.set_status(edit tx, piece.id, :reserved)
   remake = row.required(tx.execute_one<Remake>("""
     insert into {access.remakes()} (panel_id, status, old_piece_id, new_piece_id, kerf, open_sheet,
       sheet_id, x, y, length, width)
-    values ({id}, 'open', {old_piece.id}, {piece.id}, {new.kerf}, {new.open_sheet},
+    values ({id}, 'open', {old_piece_id}, {piece.id}, {new.kerf}, {new.open_sheet},
       {piece.sheet_id}, {place.x}, {place.y}, {place.length}, {place.width})
     returning *
     """))
@@ -156,12 +171,12 @@ data Progress is Json { job: Flat<Job>, leftover: Inspected? }
 // The reservation passes to one side, and the other goes on the shelf.
 fn cut_for_remake(by: Worker, edit tx: Tx, id: Id<Remakes>, cut: Cut) -> Created<Progress> {
   remake = get_open(edit tx, id)
-  old_piece = pieces.get(edit tx, remake.old_piece_id)
+  original = original_of(edit tx, remake.panel_id)
   parent = pieces.get(edit tx, remake.new_piece_id)
   (first, second) = cuts.cut_up(edit tx, by, parent, cut)
 
   children = [first, second].filter_map(side => side)
-  heir = pass_on(edit tx, remake, children, old_piece) else fail error.conflict(
+  heir = pass_on(edit tx, remake, children, original) else fail error.conflict(
     "Neither side would be large enough for the panel. To record this cut, cancel the remake.",
     code: "too_small",
   )
@@ -196,16 +211,16 @@ fn pass_on(edit tx: Tx, remake: Remake, sides: [Piece], panel: Piece) -> Piece? 
 // Fits the new piece. The old one goes on the shelf, where its sound parts can be sawn off.
 fn finish_remake(_: Worker, edit tx: Tx, id: Id<Remakes>) -> Remake {
   remake = get_open(edit tx, id)
-  old_piece = pieces.get(edit tx, remake.old_piece_id)
+  original = original_of(edit tx, remake.panel_id)
   new_piece = pieces.get(edit tx, remake.new_piece_id)
-  if not replacement.is_cut_to_size(new_piece, old_piece) {
+  if not replacement.is_cut_to_size(new_piece, original) {
     fail error.conflict("The reserved piece hasn't been cut to size.", code: "not_cut_to_size")
   }
 
   panel = cabinets.get_panel(edit tx, remake.panel_id)
   tx.save(access.panels(), panel, Panel { ..copy panel, piece_id: new_piece.id })
   pieces.set_status(edit tx, new_piece.id, :fitted)
-  pieces.set_status(edit tx, old_piece.id, :shelved)
+  pieces.set_status(edit tx, remake.old_piece_id, :shelved)
 
   done = Remake { ..remake, status: :done }
   tx.save(access.remakes(), remake, done)
@@ -241,21 +256,23 @@ pub fn spoiled_by(edit tx: Tx, defect_id: Id<Defects>) -> List<Remake> {
   tx.all<Remake>("select * from {access.remakes()} where spoiled_by = {defect_id} order by id")
 }
 
-// The open remakes that can't go on with a sheet's wood as it's now recorded. It may be the panel's
-// sheet or the reserved piece's.
+// The open remakes that can't go on with a sheet's wood as it's now recorded. It may be the sheet
+// of the panel's original or of the reserved piece.
 pub fn unsuited_on(edit tx: Tx, sheet_id: Id<Sheets>) -> List<Remake> {
   open = tx.all<Remake>("""
     select * from {access.remakes()}
-    where remake.status = 'open' and exists (
-      select 1 from {access.pieces()}
-      where piece.id in (remake.old_piece_id, remake.new_piece_id) and piece.sheet_id = {sheet_id})
+    where remake.status = 'open' and {sheet_id} in (
+      (select sheet_id from {access.pieces()} where piece.id = remake.new_piece_id),
+      (select sheet_id from {access.pieces()} where piece.id = (
+        select old_piece_id from {access.remakes()} as oldest
+        where oldest.panel_id = remake.panel_id order by oldest.id limit 1)))
     order by id
     """)
 
   open.filter(remake => {
-    old_piece = pieces.get(edit tx, remake.old_piece_id)
+    original = original_of(edit tx, remake.panel_id)
     new_piece = pieces.get(edit tx, remake.new_piece_id)
-    not replacement.still_suits(new_piece, plan_of(edit tx, remake)?.place, old_piece)
+    not replacement.still_suits(new_piece, plan_of(edit tx, remake)?.place, original)
   })
 }
 

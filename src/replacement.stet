@@ -1,4 +1,5 @@
-// Choosing the offcut that a panel is remade from.
+// Choosing the offcut that a panel is remade from. Here `panel` is always the piece that it was
+// first recorded with, since a later one may have turned out to be the wrong wood.
 import json { Json }
 import ./geometry { Extent, Mm, Rect }
 import ./piece { Patches, Piece }
@@ -262,6 +263,18 @@ pub fn choose_side(sides: [Piece], place: Rect, panel: Piece, patches: Patches) 
 }
 
 // ## Corrected sheets
+
+// Whether a fitted piece is the wood and size that its panel should be.
+pub fn is_like(fitted: Piece, panel: Piece) -> Bool {
+  claim result
+    == (fitted.wood.finish == panel.wood.finish
+      and fitted.wood.thickness == panel.wood.thickness
+      and is_same_size(fitted, panel))
+
+  fitted.wood.finish == panel.wood.finish
+    and fitted.wood.thickness == panel.wood.thickness
+    and is_cut_to_size(fitted, panel)
+}
 
 // Whether a remake can go on with its piece, and its place if it has one, going by the wood that
 // the piece and the panel are now said to be.

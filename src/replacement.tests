@@ -116,6 +116,20 @@ test "the side that holds the place is kept, and otherwise the sides are chosen 
 
 // ## Corrected sheets
 
+test "a fitted piece is like its panel if it's the same wood, and the same size along the grain" {
+  good = offcut(1, 600, 400)
+  expect is_like(good, bad_panel()) and is_like(offcut(1, 400, 600, :along_width), bad_panel())
+  expect is_like(offcut(1, 500, 500, :along_width), offcut(99, 500, 500))
+
+  bad = each(
+    Piece { ..good, wood: Wood { ..good.wood, finish: "oak" } },
+    Piece { ..good, wood: Wood { ..good.wood, thickness: 17.999 } },
+    offcut(1, 600, 400, :along_width),
+    offcut(1, 600.001, 400),
+  )
+  expect not is_like(bad, bad_panel())
+}
+
 test "a reserved piece still suits if it's the panel's wood, and covers it with the grain in line" {
   good = offcut(1, 600, 400)
   expect still_suits(good, none, bad_panel())

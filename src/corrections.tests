@@ -156,7 +156,36 @@ test "a correction that an open remake couldn't go on with waits until that's ca
   })
 }
 
+test "a correction that would turn an open remake's cut_to waits until that's canceled" {
+  with_server(() => {
+    _ = new_offcut("A", 700, 700)
+    panel = new_bad_panel("Galaga")
+    _ = shop.remake(panel)
+    for sheet in [1, 2] {
+      refused = correct(sheet, `{"grain": "along_width"}`)
+      expect refused.status() == 409 and refused.text_at("code") == "remake_in_the_way"
+    }
+
+    expect shop.cut_to(admin().get("/remakes/1")) == "600x400"
+    expect shop.cancel(1).status() == 200
+    expect correct(1, `{"grain": "along_width"}`).status() == 200
+    expect shop.cut_to(shop.remake(panel)) == "400x600"
+  })
+}
+
 // ## Corrections that a remake doesn't stand in the way of
+
+test "the grain may be turned under the remake of a square panel" {
+  with_server(() => {
+    _ = new_offcut("A", 700, 700)
+    panel =
+      shop.new_panel(shop.new_cabinet("Galaga"), "top", new_offcut("B", 500, 500)).int_at("id")
+    _ = shop.mark(2, "0", "0")
+    _ = if each(false, true) { shop.plan(panel) } else { shop.remake(panel) }
+    expect correct(each(1, 2), `{"grain": "along_width"}`).status() == 200
+    expect shop.cut_to(admin().get("/remakes/1")) == "500x500"
+  })
+}
 
 test "a label, wood that's as it was, and another sheet may be corrected during a remake" {
   with_server(() => {

@@ -107,14 +107,15 @@ test "the server agrees with the model when planned and unplanned remakes share 
 test "the server agrees with the model when sheets are corrected as the work goes on" {
   set_time_limit(5m)
   var reached = Set<Text>()
-  for seed in 1..=8 {
-    var model = Model(seed, has_plans: true)
+  for seed in 1..=12 {
+    var model = Model(seed, has_plans: seed <= 8)
     with_server(() => model.run(400, has_corrections: true))
     reached.add_all(model.outcomes)
   }
 
   for outcome in [
     "new wood under a remake",
+    "only cut_to in the way",
     "replaced sound wrong wood",
     "replaced flawed wrong wood",
     "409 remake_in_the_way",

@@ -7,7 +7,7 @@ import ./shop { admin }
 
 data Cell { sheet: Int, x: Int, y: Int }
 data Plan { kerf: Int, place: List<Cell> }
-data Job { id: Int, panel: Int, piece: Int, plan: Plan? = none }
+data Job { id: Int, panel: Int, piece: Int, cut_to: Text, plan: Plan? = none }
 data Panel { cabinet: Int, piece: Int, first: Board }  // `first` outlasts its piece.
 data Defect { id: Int, cells: List<Cell>, spoiled_jobs: List<Int> }
 
@@ -277,7 +277,7 @@ fn Model.remake(edit self) {
     @outcomes.add("a tie")
   }
 
-  job = Job { id: reply.int_at("id"), panel, piece }
+  job = Job { id: reply.int_at("id"), panel, piece, cut_to: @cut_to(piece, panel) }
   @jobs.push(job)
   @expect_job(reply, job)
 }
@@ -289,7 +289,8 @@ fn Model.plan(edit self, reply: Reply, panel: Int, kerf: Int, open_sheet: Bool) 
 
   (at, place) =
     @choose(shelf.map(id => @board(id)), panel) else return @expect_refusal(reply, "409 no_offcut")
-  job = Job { id: reply.int_at("id"), panel, piece: shelf[at], plan: Plan { kerf, place } }
+  (piece, plan) = (shelf[at], Plan { kerf, place })
+  job = Job { id: reply.int_at("id"), panel, piece, cut_to: @cut_to(piece, panel), plan }
   @outcomes.add("planned on a {@group(@board(job.piece))}")
   @jobs.push(job)
   @expect_job(reply, job)
@@ -349,8 +350,7 @@ fn Model.planned_strokes(self, job: Job, plan: Plan) -> List<Stroke> {
 fn Model.expect_job(self, reply: Reply, job: Job) {
   expect reply.int_at("piece.id") == job.piece
   @expect_piece(reply, "piece", job.piece)
-  expect reply.json_at("cut_to.length").without_trailing_zeros() == @mm(@needed(job, true))
-  expect reply.json_at("cut_to.width").without_trailing_zeros() == @mm(@needed(job, false))
+  expect shop.cut_to(reply) == job.cut_to  // what the operator was told at the start
   plan = job.plan else {
     expect reply.json_at("place") == "null" and reply.json_at("cuts") == "null"
     return
@@ -362,10 +362,14 @@ fn Model.expect_job(self, reply: Reply, job: Job) {
   })
 }
 
-// How many lines of the reserved piece the panel takes, with their grains in line.
-fn Model.needed(self, job: Job, is_x: Bool) -> Int {
-  (board, panel) = (@board(job.piece), @wanted(job.panel))
-  panel.lines(is_x == (board.has_grain_along_x == panel.has_grain_along_x)).size
+// How many lines of a piece the panel takes, with their grains in line.
+fn Model.needed(self, piece: Int, panel: Int, is_x: Bool) -> Int {
+  (board, wanted) = (@board(piece), @wanted(panel))
+  wanted.lines(is_x == (board.has_grain_along_x == wanted.has_grain_along_x)).size
+}
+
+fn Model.cut_to(self, piece: Int, panel: Int) -> Text {
+  [true, false].map(is_x => @mm(@needed(piece, panel, is_x))).join("x")
 }
 
 fn Model.close(edit self, job_id: Int, status: Str) {
@@ -391,7 +395,7 @@ fn Model.useful_stroke(edit self, job: Job) -> Stroke? {
   if job.plan is some(plan) { return @planned_strokes(job, plan).first() }
 
   for is_x in [true, false] {
-    needed = @needed(job, is_x)
+    needed = @needed(job.piece, job.panel, is_x)
     spare = @board(job.piece).lines(is_x).size - needed
     if spare == 0 { continue }
 
@@ -544,7 +548,9 @@ fn Model.correct(edit self) {
   }
 
   @set_wood(fixed)
-  if @jobs.any(job => not @can_finish(job)) {
+  is_unsuited = @jobs.any(job => not @can_finish(job))
+  if is_unsuited or @jobs.any(job => @cut_to(job.piece, job.panel) != job.cut_to) {
+    if not is_unsuited { @outcomes.add("only cut_to in the way") }
     @set_wood(target)
     return @expect_refusal(reply, "409 remake_in_the_way")
   }

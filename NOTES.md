@@ -30,6 +30,7 @@ None.
 12. However often a panel is remade, a replacement is fitted only with the wood and size of the
     panel's first piece, as that piece's sheet then stands. That's the panel's wood and size in all
     of these rules.
+13. No request changes an open remake's `cut_to`.
 
 ## Other rules
 
@@ -40,11 +41,9 @@ None.
 - A sheet's label, finish, thickness and grain may be corrected any number of times, and are checked
   and kept as a new sheet's are, so a null gets 400. A label that's given up is free at once. What
   the sheet said before isn't kept.
-- A correction isn't refused for an open remake whose piece would still do, and whose place, if it
-  has one, would still be the panel's size and grain. That remake keeps its piece, even if a smaller
-  one would now do.
-- A remake's `cut_to` goes by the grains as they're now recorded, even once it's closed. So a
-  correction may turn it.
+- A correction isn't refused for an open remake whose piece would still do, with the same `cut_to`.
+  That remake keeps its piece, even if a smaller one would now do.
+- A closed remake's `cut_to` goes by the grains as they're now recorded, so a correction may turn it.
 - A correction that shows a finished remake to be wrong is accepted, and nothing points that panel
   out. A square piece whose grain is turned isn't wrong.
 - A condemned piece may be cut, and each side is then judged by its own rectangle.

@@ -66,9 +66,9 @@ null unless the remake is planned and open.
 others as they were. All of the sheet's pieces then show that wood, even those that are panels, and
 the next remake goes by it. A sheet's size can't be corrected.
 
-If an open remake would be left with the wrong wood for its panel, too little of it along the grain,
-or a place that lies the wrong way, the correction gets 409 `remake_in_the_way` and changes nothing.
-Cancel that remake, correct the sheet, and ask for the remake again.
+If an open remake would be left with the wrong wood for its panel, or with another `cut_to`, the
+correction gets 409 `remake_in_the_way` and changes nothing, and the remake goes on. To make the
+correction, cancel that remake, correct the sheet, and ask for the remake again.
 
 A panel's finish, thickness, and size along and across the grain are those of the piece that it was
 first recorded with, as that piece's sheet now stands. Every remake goes by them. If a correction
@@ -140,10 +140,14 @@ read from the database. None says that the right ones are read, or that the answ
   counts as cut to size (5).
 - A fitted piece counts as the wrong wood exactly when its finish, its thickness, or its size along
   or across the grain isn't the panel's.
-- After a correction, an open remake may go on exactly when its piece has the panel's finish and
-  thickness, and the panel still fits with their grains in line. If it's planned, the place has to
-  be just the panel's size, so the plan still ends with a piece that can be fitted (5, 9).
-- A remake from the panel's own sheet may go on, whatever that sheet is corrected to.
+- An open remake's wood counts as right exactly when its piece has the panel's finish and thickness,
+  and the panel fits with their grains in line. If it's planned, the place has to be just the
+  panel's size, so the plan ends with a piece that can be fitted (5, 9).
+- An open remake allows a correction exactly when its wood would then be right, and the panel
+  wouldn't be turned on it or is square. So a piece that's sawn to the earlier `cut_to` can still be
+  fitted (13).
+- A remake whose wood is right, and is from the sheet of the panel's first piece, allows any
+  correction of that sheet.
 
 **Checked by the database at each commit,** whichever route or program wrote the rows. These aren't
 proved, so a route that broke one would fail and save nothing.
@@ -175,7 +179,7 @@ proved, so a route that broke one would fail and save nothing.
   and offcut (3).
 - That the piece which the proved calculations take for the panel is its first (12).
 - That a correction finds each open remake of its sheet, and no other, and that one that's refused
-  changes nothing.
+  changes nothing. Also that no other request changes an open remake's `cut_to` (13).
 - That a valid request is accepted, that what's saved is what was sent, and that "Birch " and "birch"
   are kept as one finish.
 - That every route refuses a token that's been replaced (7).

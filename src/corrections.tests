@@ -158,18 +158,22 @@ test "a correction that an open remake couldn't go on with waits until that's ca
 
 test "a correction that would turn an open remake's cut_to waits until that's canceled" {
   with_server(() => {
-    _ = new_offcut("A", 700, 700)
+    side = each(600, 700)  // Either has room for the panel with the grain turned.
+    _ = new_offcut("A", side, side)
     panel = new_bad_panel("Galaga")
-    _ = shop.remake(panel)
+    _ = if each(false, true) { shop.plan(panel) } else { shop.remake(panel) }
     for sheet in [1, 2] {
-      refused = correct(sheet, `{"grain": "along_width"}`)
-      expect refused.status() == 409 and refused.text_at("code") == "remake_in_the_way"
+      expect refusal(correct(sheet, `{"grain": "along_width"}`)) == "409 remake_in_the_way"
     }
 
     expect shop.cut_to(admin().get("/remakes/1")) == "600x400"
     expect shop.cancel(1).status() == 200
-    expect correct(1, `{"grain": "along_width"}`).status() == 200
+    expect correct(each(1, 2), `{"grain": "along_width"}`).status() == 200
     expect shop.cut_to(shop.remake(panel)) == "400x600"
+    expect refusal(shop.saw_for(2, "width", "400", "3", "{side - 403}")) == "409 too_small"
+    _ = shop.saw_for(2, "length", "400", "3", "{side - 403}")
+    if side > 600 { _ = shop.saw_for(2, "width", "600", "3", "97") }
+    expect finish(2).text_at("status") == "done"
   })
 }
 
@@ -196,24 +200,6 @@ test "a label, wood that's as it was, and another sheet may be corrected during 
     expect correct(2, `{"label": "D", "grain": "along_length"}`).status() == 200
     expect correct(3, `{"finish": "oak"}`).status() == 200
     expect admin().get("/remakes/1").body == job.body
-  })
-}
-
-test "the grain may be turned under an unplanned remake that still has room, but not under a plan" {
-  with_server(() => {
-    _ = new_offcut("A", 600, 600)
-    panel = new_bad_panel("Galaga")
-    _ = shop.plan(panel)
-    sheet = each(1, 2)
-    expect refusal(correct(sheet, `{"grain": "along_width"}`)) == "409 remake_in_the_way"
-
-    _ = admin().post("/remakes/1/cancel", "")
-    _ = shop.remake(panel)
-    expect correct(sheet, `{"grain": "along_width"}`).status() == 200
-    expect admin().get("/remakes/2").json_at("cut_to") == `{"length":400.000,"width":600.000}`
-    expect refusal(shop.saw_for(2, "width", "400", "3", "197")) == "409 too_small"
-    _ = shop.saw_for(2, "length", "400", "3", "197")
-    expect finish(2).text_at("status") == "done"
   })
 }
 

@@ -24,6 +24,7 @@ type Act =
   | cancel
   | correct_offcut
   | correct_panel
+  | turn_offcut
   | relabel
   | relabel_another
   | add_sheet
@@ -31,7 +32,8 @@ type Act =
 // The offcut is piece 2, on sheet 1. It would do for either panel, and the first one's remake has
 // reserved it, if that's to be acted on.
 fn set_up(acts: [Act], is_planned: Bool) {
-  _ = new_offcut("A", if acts.has(:finish) { 600 } else { 700 }, 400)
+  length = if acts.has(:finish) { 600 } else { 700 }
+  _ = new_offcut("A", length, if acts.has(:turn_offcut) { 700 } else { 400 })
   for name in ["Galaga", "Joust"] { _ = new_bad_panel(name) }
   if acts.any(act => act is :saw_for_remake | :finish | :cancel) {
     _ = if is_planned { shop.plan(1) } else { shop.remake(1) }
@@ -53,6 +55,7 @@ fn Act.send(self) -> Text {
     :cancel => admin().post("/remakes/1/cancel", "")
     :correct_offcut => shop.correct(1, `{"finish": "oak"}`)
     :correct_panel => shop.correct(3, `{"grain": "along_width"}`)  // the second panel's sheet
+    :turn_offcut => shop.correct(1, `{"grain": "along_width"}`)    // It's square, so it still does.
     :relabel => shop.correct(1, `{"label": "B"}`)
     :relabel_another => shop.correct(2, `{"label": "B"}`)
     :add_sheet => shop.new_sheet("B")
@@ -128,6 +131,7 @@ const correction_rivals: List<(Act, Act)> = [
   (:correct_offcut, :plan),
   (:correct_panel, :remake),
   (:correct_panel, :plan),
+  (:turn_offcut, :remake),
   (:correct_offcut, :cancel),
   (:correct_offcut, :finish),
   (:relabel, :relabel_another),

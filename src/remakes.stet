@@ -18,6 +18,7 @@ import ./piece { Piece }
 import ./pieces { Inspected }
 import ./plan { Plan }
 import ./replacement { Choice, Target }
+import ./wood { Wood }
 
 pub fn add_routes(edit router: http.Router<Bearer>) {
   // Starting one looks at every shelved piece of the panel's wood.
@@ -256,9 +257,9 @@ pub fn spoiled_by(edit tx: Tx, defect_id: Id<Defects>) -> List<Remake> {
   tx.all<Remake>("select * from {access.remakes()} where spoiled_by = {defect_id} order by id")
 }
 
-// The open remakes that can't go on with a sheet's wood as it's now recorded. It may be the sheet
-// of the panel's original or of the reserved piece.
-pub fn unsuited_on(edit tx: Tx, sheet_id: Id<Sheets>) -> List<Remake> {
+// The open remakes that couldn't go on as they are if a sheet were corrected to this wood. It may
+// be the sheet of the panel's original or of the reserved piece.
+pub fn in_the_way(edit tx: Tx, sheet_id: Id<Sheets>, wood: Wood) -> List<Remake> {
   open = tx.all<Remake>("""
     select * from {access.remakes()}
     where remake.status = 'open' and {sheet_id} in (
@@ -272,7 +273,8 @@ pub fn unsuited_on(edit tx: Tx, sheet_id: Id<Sheets>) -> List<Remake> {
   open.filter(remake => {
     original = original_of(edit tx, remake.panel_id)
     new_piece = pieces.get(edit tx, remake.new_piece_id)
-    not replacement.still_suits(new_piece, plan_of(edit tx, remake)?.place, original)
+    place = plan_of(edit tx, remake)?.place
+    not replacement.allows_correction(new_piece, place, original, sheet_id, wood)
   })
 }
 

@@ -1,6 +1,8 @@
 // Choosing the offcut that a panel is remade from. Here `panel` is always the piece that it was
 // first recorded with, since a later one may have turned out to be the wrong wood.
 import json { Json }
+import server/row_ids { Id }
+import ./access { Sheets }
 import ./geometry { Extent, Mm, Rect }
 import ./piece { Patches, Piece }
 import ./room
@@ -304,9 +306,42 @@ pub proof fn a_place_that_suits_can_be_fitted(piece: Piece, place: Rect, panel: 
   }
 }
 
-// A remake from the panel's own sheet never keeps that sheet from being put right.
-pub proof fn one_sheet_suits_itself(piece: Piece, place: Rect?, panel: Piece, wood: Wood) {
-  claim if piece.wood == panel.wood and still_suits(piece, place, panel) {
-    still_suits(Piece { ..piece, wood }, place, Piece { ..panel, wood })
+// The piece as it would be once a sheet is corrected to this wood.
+fn corrected(piece: Piece, sheet_id: Id<Sheets>, wood: Wood) -> Piece {
+  claim result
+    == Piece { ..piece, wood: if piece.sheet_id == sheet_id { wood } else { piece.wood } }
+
+  if piece.sheet_id == sheet_id { Piece { ..piece, wood } } else { piece }
+}
+
+// Whether an open remake could go on just as its operator was told, if a sheet were corrected to
+// this wood.
+pub fn allows_correction(
+  piece: Piece,
+  place: Rect?,
+  panel: Piece,
+  sheet_id: Id<Sheets>,
+  wood: Wood,
+) -> Bool {
+  spec piece_then = corrected(piece, sheet_id, wood)
+  spec panel_then = corrected(panel, sheet_id, wood)
+  spec is_turned =
+    (piece.wood.grain == panel.wood.grain) != (piece_then.wood.grain == panel_then.wood.grain)
+  claim result
+    == (still_suits(piece_then, place, panel_then)
+      and (not is_turned or panel.rect.length == panel.rect.width))
+
+  // Whoever saws to the size that they were given before it ends with a piece that can be fitted.
+  spec told = target(piece, panel)
+  claim if result {
+    is_like(Piece { ..piece_then, rect: geometry.whole(told.length, told.width) }, panel_then)
   }
+
+  // A remake from the panel's own sheet never keeps that sheet from being put right.
+  claim if piece.sheet_id == panel.sheet_id and piece.wood == panel.wood {
+    if still_suits(piece, place, panel) { result }
+  }
+
+  (new_piece, new_panel) = (corrected(piece, sheet_id, wood), corrected(panel, sheet_id, wood))
+  still_suits(new_piece, place, new_panel) and target(new_piece, new_panel) == target(piece, panel)
 }

@@ -1,4 +1,3 @@
-import server/row_ids { Id }
 import ./wood { Grain }
 
 // Each is on a sheet of its own, which has the same id.

@@ -11,7 +11,7 @@ import ./api { Name, Paging }
 import ./geometry { Extent, Rect }
 import ./pieces
 import ./remakes
-import ./wood { Grain }
+import ./wood { Grain, Wood }
 
 pub fn add_routes(edit router: http.Router<Bearer>) {
   router.change("POST /sheets", add_sheet)
@@ -80,6 +80,9 @@ fn correct_sheet(_: Manager, edit tx: Tx, id: Id<Sheets>, correction: Correction
   thickness = correction.thickness else sheet.thickness
   grain = correction.grain else sheet.grain
 
+  // This compares the new wood with the old, so it has to come before the update.
+  in_the_way = remakes.in_the_way(edit tx, id, Wood { finish, thickness, grain })
+
   // Looking for the label first would miss a sheet that's being added at this moment.
   _ = tx.try_execute("""
     update {access.sheets()}
@@ -90,10 +93,9 @@ fn correct_sheet(_: Manager, edit tx: Tx, id: Id<Sheets>, correction: Correction
   }
 
   // Failing undoes the update.
-  unsuited = remakes.unsuited_on(edit tx, id)
-  if unsuited.first() is some(oldest) {
+  if in_the_way.first() is some(oldest) {
     fail error.conflict(
-      "Cancel the open remakes that would then have the wrong wood: {unsuited.size} in all, starting with remake {oldest.id.value}.",
+      "Cancel the open remakes that would then have the wrong wood or another cut_to: {in_the_way.size} in all, starting with remake {oldest.id.value}.",
       code: "remake_in_the_way",
     )
   }

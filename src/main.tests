@@ -128,6 +128,20 @@ test "the server agrees with the model when sheets are corrected as the work goe
   }
 }
 
+test "the server agrees with the model when open remakes are given the wrong wood behind its back" {
+  set_time_limit(5m)
+  var reached = Set<Text>()
+  for seed in 1..=6 {
+    var model = Model(seed, has_plans: true)
+    with_server(() => model.run(400, has_corrections: true, has_hand_changes: true))
+    reached.add_all(model.outcomes)
+  }
+
+  for outcome in ["409 wrong_wood", "canceled with the wrong wood", "spoiled with the wrong wood"] {
+    expect reached.has(outcome)
+  }
+}
+
 // Leaves each route something to work on. The search can't guess sizes that add up, and can only
 // replay these cuts, so they have to fit other pieces and remakes than the ones they were made on.
 fn set_up_workers(name: Str) -> Customer {

@@ -373,6 +373,10 @@ fn Model.cut_to(self, piece: Int, panel: Int) -> Text {
 }
 
 fn Model.close(edit self, job_id: Int, status: Str) {
+  if @jobs.any(job => job.id == job_id and not @can_finish(job)) {
+    @outcomes.add("{status} with the wrong wood")
+  }
+
   @jobs.retain(job => job.id != job_id)
   @closed_jobs[job_id] = status
   @outcomes.add(status)
@@ -397,7 +401,7 @@ fn Model.useful_stroke(edit self, job: Job) -> Stroke? {
   for is_x in [true, false] {
     needed = @needed(job.piece, job.panel, is_x)
     spare = @board(job.piece).lines(is_x).size - needed
-    if spare == 0 { continue }
+    if spare <= 0 { continue }
 
     kerf = min(1 + @rng.below(2), spare)
     (first, second) = if @rng.below(2) == 0 {
@@ -420,6 +424,7 @@ fn Model.cut_for(edit self, job: Job, stroke: Stroke) {
     @mm(stroke.kerf),
     @mm(stroke.second),
   )
+  if not @can_finish(job) { return @expect_refusal(reply, "409 wrong_wood") }
   if stroke.first + stroke.second == 0 { return @expect_refusal(reply, "422 leaves_nothing") }
 
   sides = @sides(job.piece, stroke)
@@ -464,6 +469,7 @@ fn Model.side_kept(edit self, edit job: Job, sides: [Board]) -> Int? {
 
 fn Model.finish(edit self, job: Job) {
   reply = admin().post("/remakes/{job.id}/finish", "")
+  if not @can_finish(job) { return @expect_refusal(reply, "409 wrong_wood") }
   if @board(job.piece).cells.size > @wanted(job.panel).cells.size {
     return @expect_refusal(reply, "409 not_cut_to_size")
   }
@@ -506,7 +512,7 @@ fn Model.work_too_late(edit self) {
 // Changes some of what a sheet says. Mostly it's one that a remake depends on, or has been made
 // from.
 fn Model.correct(edit self) {
-  used = @jobs.flat_map(job => [@board(job.piece), @wanted(job.panel)])
+  used = @jobs.flat_map(job => @boards_of(job))
   replacements = @panels.values()
     .filter(panel => @board(panel.piece).sheet() != panel.first.sheet())
     .map(panel => @board(panel.piece))
@@ -548,8 +554,9 @@ fn Model.correct(edit self) {
   }
 
   @set_wood(fixed)
-  is_unsuited = @jobs.any(job => not @can_finish(job))
-  if is_unsuited or @jobs.any(job => @cut_to(job.piece, job.panel) != job.cut_to) {
+  affected = @jobs.filter(job => @boards_of(job).any(board => board.sheet() == sheet))
+  is_unsuited = affected.any(job => not @can_finish(job))
+  if is_unsuited or affected.any(job => @cut_to(job.piece, job.panel) != job.cut_to) {
     if not is_unsuited { @outcomes.add("only cut_to in the way") }
     @set_wood(target)
     return @expect_refusal(reply, "409 remake_in_the_way")
@@ -558,6 +565,26 @@ fn Model.correct(edit self) {
   expect reply.status() == 200 and reply.text_at("label") == label
   @labels[sheet] = label
   if used.has(target) and target != fixed { @outcomes.add("new wood under a remake") }
+  for job in @jobs { @expect_job(admin().get("/remakes/{job.id}"), job) }
+}
+
+// The two whose sheets a job depends on.
+fn Model.boards_of(self, job: Job) -> List<Board> { [@board(job.piece), @wanted(job.panel)] }
+
+// Changes one of those sheets in the database, whatever that does to its remakes.
+fn Model.change_by_hand(edit self) {
+  if @jobs.is_empty() { return }
+  used = @jobs.flat_map(job => @boards_of(job))
+  var changed = copy used[@rng.below(used.size)]
+  match @rng.below(3) {
+    0 => changed.finish = if changed.finish == "oak" { "birch" } else { "oak" }
+    1 => changed.thickness = if changed.thickness == "12" { "18" } else { "12" }
+    else => changed.has_grain_along_x = not changed.has_grain_along_x
+  }
+
+  shop.change_by_hand(changed.sheet(), changed.finish, changed.thickness, changed.grain())
+  @set_wood(changed)
+  @jobs = @jobs.map(job => Job { ..copy job, cut_to: @cut_to(job.piece, job.panel) })
   for job in @jobs { @expect_job(admin().get("/remakes/{job.id}"), job) }
 }
 
@@ -598,11 +625,12 @@ fn Model.expect_ancestry(self, id: Int) {
   @expect_piece(reply, "piece", id)
 }
 
-pub fn Model.run(edit self, steps: Int, has_corrections: Bool = false) {
+pub fn Model.run(edit self, steps: Int, has_corrections: Bool = false, has_hand_changes: Bool = false) {
   @cabinets = ["Galaga", "Joust", "Tron"].map(name => shop.new_cabinet(name))
   for step in 0..steps {
     if step % 25 == 0 { @add_sheet() }
     if has_corrections and @rng.below(6) == 0 { @correct() }
+    if has_hand_changes and @rng.below(12) == 0 { @change_by_hand() }
     match @rng.below(24) {
       0..=6 => @cut()
       7..=10 => @fit()

@@ -1,7 +1,10 @@
 // Steps for the scenes, which run the real server beside an empty database.
 import json
 import keys { FakeKeys }
+import sql
+import server/db
 import server/scenarios { Reply, TestClient, as_user }
+import server/test_db
 
 const admin_token: Str = "the admin's token for tests"
 
@@ -44,6 +47,23 @@ pub fn new_sheet(
 
 pub fn correct(sheet_id: Int, body: Str) -> Reply {
   admin().post("/sheets/{sheet_id}/correct", body)
+}
+
+// Changes a sheet in the database, unseen by the check of its open remakes. That's what becomes of a
+// change in psql that overlaps their start, as in test/by_hand.py.
+pub fn change_by_hand(sheet_id: Int, finish: Str, thickness: Str, grain: Str) {
+  statements: List<Sql> = [
+    "alter table sheet disable trigger wood_suits_open_remakes",
+    """
+      update sheet set finish = {finish}, thickness = {thickness}::text::numeric, grain = {grain}
+      where id = {sheet_id}
+      """,
+    "alter table sheet enable trigger wood_suits_open_remakes",
+  ]
+
+  with db.Pool = db.new_pool(), db.Db = test_db.of_scene() {
+    for statement in statements { db.transaction(tx => tx.execute(db.unchecked(statement))) }
+  }
 }
 
 // The rectangle at `path` in a reply, as in "600x400 at 0,403.175".

@@ -31,6 +31,7 @@ None.
     panel's first piece, as that piece's sheet then stands. That's the panel's wood and size in all
     of these rules.
 13. No request changes an open remake's `cut_to`.
+14. An open remake can always be canceled.
 
 ## Other rules
 
@@ -43,6 +44,10 @@ None.
   the sheet said before isn't kept.
 - A correction isn't refused for an open remake whose piece would still do, with the same `cut_to`.
   That remake keeps its piece, even if a smaller one would now do.
+- A remake gets `wrong_wood` for another finish or thickness, for too little wood with the grains in
+  line, or for a place that lies the wrong way. That comes before `does_not_add_up`, `too_small` and
+  `not_cut_to_size`. It stands in the way of any correction of its two sheets, even of a label, but
+  one that puts its wood right and keeps its `cut_to`. After that it goes on.
 - A closed remake's `cut_to` goes by the grains as they're now recorded, so a correction may turn it.
 - A correction that shows a finished remake to be wrong is accepted, and nothing points that panel
   out. A square piece whose grain is turned isn't wrong.

@@ -76,6 +76,10 @@ shows that a fitted replacement differs in any of them, the panel may be remade 
 That remake goes on even if another correction makes the fitted piece right again, and finishing it
 shelves that piece, still sound.
 
+An open remake can still have the wrong wood, if a sheet was changed in the database itself or an
+earlier release reserved its piece. Its cuts and its finish then get 409 `wrong_wood` and change
+nothing. Canceling it and marking defects work as usual.
+
 A panel that's recorded with the wrong piece is final. No route changes its first piece.
 
 ## Routes
@@ -143,6 +147,7 @@ read from the database. None says that the right ones are read, or that the answ
 - An open remake's wood counts as right exactly when its piece has the panel's finish and thickness,
   and the panel fits with their grains in line. If it's planned, the place has to be just the
   panel's size, so the plan ends with a piece that can be fitted (5, 9).
+- A piece whose wood is right, and that's cut to size, is just the panel's wood and size (12).
 - An open remake allows a correction exactly when its wood would then be right, and the panel
   wouldn't be turned on it or is square. So a piece that's sawn to the earlier `cut_to` can still be
   fitted (13).
@@ -161,7 +166,7 @@ proved, so a route that broke one would fail and save nothing.
   discarded piece stays discarded (4).
 - A remake begins only if its panel's piece is condemned or the wrong wood.
 - A reserved piece has no defect in its place, or anywhere if its remake is unplanned. A piece has
-  none at the moment that it's fitted. Whenever a remake is written, its piece has its panel's finish
+  none at the moment that it's fitted. Whenever a remake is written as open or done, its piece has its panel's finish
   and thickness and covers it with their grains in line, and it's fitted only at the panel's size. A
   place lies within its piece, and has the panel's size and grain. A panel gets another piece only by
   finishing its remake. All of that goes by the panel's first piece (5, 12).
@@ -180,6 +185,7 @@ proved, so a route that broke one would fail and save nothing.
 - That the piece which the proved calculations take for the panel is its first (12).
 - That a correction finds each open remake of its sheet, and no other, and that one that's refused
   changes nothing. Also that no other request changes an open remake's `cut_to` (13).
+- That a remake can be canceled or spoiled whatever its wood is (14).
 - That a valid request is accepted, that what's saved is what was sent, and that "Birch " and "birch"
   are kept as one finish.
 - That every route refuses a token that's been replaced (7).

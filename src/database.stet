@@ -524,5 +524,16 @@ pub Migrations is db.Schema {
         """,
     ),
     db_rules.drop("panel_changes_by_a_remake"),
+
+    // A remake that's given up fits nothing, so it may end whatever its wood has become.
+    db.step(
+      "any_remake_can_be_given_up",
+      """
+        drop trigger suits_its_panel on remake;
+        create constraint trigger suits_its_panel after insert or update on remake
+          initially deferred for each row when (new.status in ('open', 'done'))
+          execute function suits_its_panel()
+        """,
+    ),
   ]
 }

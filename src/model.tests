@@ -625,7 +625,12 @@ fn Model.expect_ancestry(self, id: Int) {
   @expect_piece(reply, "piece", id)
 }
 
-pub fn Model.run(edit self, steps: Int, has_corrections: Bool = false, has_hand_changes: Bool = false) {
+pub fn Model.run(
+  edit self,
+  steps: Int,
+  has_corrections: Bool = false,
+  has_hand_changes: Bool = false,
+) {
   @cabinets = ["Galaga", "Joust", "Tron"].map(name => shop.new_cabinet(name))
   for step in 0..steps {
     if step % 25 == 0 { @add_sheet() }

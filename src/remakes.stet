@@ -167,6 +167,17 @@ fn reserve_best(edit tx: Tx, offcuts: [Piece], panel: Piece) -> Piece? {
   best
 }
 
+// No request leaves an open remake with the wrong wood, but a change in the database itself can,
+// and so could an earlier release.
+fn check_wood(edit tx: Tx, remake: Remake, reserved: Piece, original: Piece) {
+  if not replacement.still_suits(reserved, plan_of(edit tx, remake)?.place, original) {
+    fail error.conflict(
+      "The reserved piece is the wrong wood for the panel. Cancel the remake.",
+      code: "wrong_wood",
+    )
+  }
+}
+
 data Progress is Json { job: Flat<Job>, leftover: Inspected? }
 
 // The reservation passes to one side, and the other goes on the shelf.
@@ -174,6 +185,7 @@ fn cut_for_remake(by: Worker, edit tx: Tx, id: Id<Remakes>, cut: Cut) -> Created
   remake = get_open(edit tx, id)
   original = original_of(edit tx, remake.panel_id)
   parent = pieces.get(edit tx, remake.new_piece_id)
+  check_wood(edit tx, remake, parent, original)
   (first, second) = cuts.cut_up(edit tx, by, parent, cut)
 
   children = [first, second].filter_map(side => side)
@@ -214,6 +226,7 @@ fn finish_remake(_: Worker, edit tx: Tx, id: Id<Remakes>) -> Remake {
   remake = get_open(edit tx, id)
   original = original_of(edit tx, remake.panel_id)
   new_piece = pieces.get(edit tx, remake.new_piece_id)
+  check_wood(edit tx, remake, new_piece, original)
   if not replacement.is_cut_to_size(new_piece, original) {
     fail error.conflict("The reserved piece hasn't been cut to size.", code: "not_cut_to_size")
   }

@@ -306,6 +306,14 @@ pub proof fn a_place_that_suits_can_be_fitted(piece: Piece, place: Rect, panel: 
   }
 }
 
+// A piece that passes both of a finish's checks is the panel's own wood and size, and so doesn't
+// call for another remake.
+pub proof fn only_a_like_piece_is_fitted(piece: Piece, place: Rect?, panel: Piece) {
+  claim if still_suits(piece, place, panel) and is_cut_to_size(piece, panel) {
+    is_like(piece, panel)
+  }
+}
+
 // The piece as it would be once a sheet is corrected to this wood.
 fn corrected(piece: Piece, sheet_id: Id<Sheets>, wood: Wood) -> Piece {
   claim result

@@ -49,8 +49,8 @@ pub fn correct(sheet_id: Int, body: Str) -> Reply {
   admin().post("/sheets/{sheet_id}/correct", body)
 }
 
-// Changes a sheet in the database, unseen by the check of its open remakes. That's what becomes of a
-// change in psql that overlaps their start, as in test/by_hand.py.
+// Changes a sheet in the database, unseen by the check of its open remakes. That's what becomes of
+// a change in psql that overlaps their start, as in test/by_hand.py.
 pub fn change_by_hand(sheet_id: Int, finish: Str, thickness: Str, grain: Str) {
   statements: List<Sql> = [
     "alter table sheet disable trigger wood_suits_open_remakes",

@@ -4,11 +4,31 @@ import sql
 import server/scenarios
 import server/test_db
 import ./database { Migrations }
-import ./main
+import ./main { with_server }
 import ./shop { admin, cancel, finish, new_offcut, refusal, status_of }
 
 with scenarios
 with Keys, KeyChecks = shop.test_keys()
+
+test "a remake with the wrong wood changes nothing until that's put right, and then goes on" {
+  with_server(() => {
+    _ = new_offcut("A", 700, 400)
+    panel = shop.new_bad_panel("Galaga")
+    _ = if each(false, true) { shop.plan(panel) } else { shop.remake(panel) }
+    sheet = each(1, 2)
+    shop.change_by_hand(sheet, "birch", "12", "along_length")
+
+    before = admin().get("/pieces").body
+    expect refusal(shop.saw_for(1, "length", "600", "3", "97")) == "409 wrong_wood"
+    expect refusal(finish(1)) == "409 wrong_wood"
+    expect refusal(shop.correct(sheet, `{"label": "B"}`)) == "409 remake_in_the_way"
+    expect admin().get("/pieces").body == before
+
+    expect shop.correct(sheet, `{"thickness": 18}`).status() == 200
+    expect shop.saw_for(1, "length", "600", "3", "97").status() == 201
+    expect finish(1).text_at("status") == "done"
+  })
+}
 
 // What an earlier release could do, a transaction at a time. A birch panel is remade from piece 3,
 // whose sheet is corrected to oak. Its next remake then reserves piece 5, which is oak too.
@@ -52,8 +72,7 @@ const oak_for_birch: [Sql] = [
 test "a remake that an earlier release gave oak for birch can be canceled, and not finished" {
   before = Migrations.steps[..46]  // up to dropping sheet_keeps_its_wood
   test_db.run(main.main, before, inserts: oak_for_birch, () => {
-    refused = finish(2)
-    expect refused.status() == 409 and refused.text_at("code") == "wrong_wood"
+    expect refusal(finish(2)) == "409 wrong_wood"
     expect cancel(2).status() == 200 and status_of(5) == "shelved"
 
     birch = new_offcut("birch", 700, 500)

@@ -1,0 +1,69 @@
+import keys { KeyChecks }
+import server/scenarios
+import server/test_db
+import ./main { with_server }
+import ./shop { admin, new_bad_panel, new_offcut }
+
+with scenarios
+with Keys, KeyChecks = shop.test_keys()
+
+// Leaves work for each route that needs no body: piece 2 is reserved and cut to size for remake 1,
+// panel 2 is condemned, and piece 4 is shelved.
+fn set_up() {
+  for label in ["A", "B"] { _ = new_offcut(label, 600, 400) }
+  for name in ["Galaga", "Joust"] { _ = new_bad_panel(name) }
+  _ = shop.remake(1)
+}
+
+fn saved() -> List<List<Text?>> {
+  test_db.rows("""
+    select piece::text from piece union all select panel::text from panel
+    union all select remake::text from remake union all select account::text from account
+    order by 1
+    """)
+}
+
+test "a route that needs no body refuses one that asks for something else" {
+  with_server(() => {
+    set_up()
+    operator = shop.hire("ann", "operator")
+    before = saved()
+    for (path, body) in [
+      ("/pieces/4/discard", `{"rect": {"x": 0, "y": 0, "length": 50, "width": 50}}`),
+      ("/pieces/4/discard", "half"),
+      ("/panels/2/remakes", `{"kerf": 3, "open_sheet": true}`),
+      ("/remakes/1/finish", `{"piece_id": 1}`),
+      ("/remakes/1/cancel", `{"cut": null}`),
+      ("/remakes/1/cancel", `{"dimension": "length", "first": 590, "kerf": 3, "second": 7}`),
+      ("/accounts/2/token", `{"role": "manager"}`),
+    ] {
+      expect "{path} {body}: {admin().post(path, body).status()}" == "{path} {body}: 400"
+    }
+
+    expect admin().post("/pieces/4/discard", "half", :text).status() == 400
+    expect saved() == before and operator.get("/sheets").status() == 200
+  })
+}
+
+test "such a route does its work with no body, an empty one or an empty object" {
+  with_server(() => {
+    set_up()
+    _ = shop.hire("ann", "operator")
+    (path, status) = each(
+      ("/pieces/4/discard", 204),
+      ("/panels/2/remakes", 201),
+      ("/remakes/1/finish", 200),
+      ("/remakes/1/cancel", 200),
+      ("/accounts/2/token", 201),
+    )
+
+    before = saved()
+    reply = match each(0..3) {
+      0 => admin().call_with_bytes("POST", path, [])
+      1 => admin().with_header("content-type", "application/json").call_with_bytes("POST", path, [])
+      else => admin().post(path, `{}`)
+    }
+
+    expect reply.status() == status and saved() != before
+  })
+}

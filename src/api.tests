@@ -1,5 +1,5 @@
 import keys { KeyChecks }
-import server/scenarios
+import server/scenarios { fill_in_path, served_routes }
 import server/test_db
 import ./main { with_server }
 import ./shop { admin, new_bad_panel, new_offcut }
@@ -65,5 +65,32 @@ test "such a route does its work with no body, an empty one or an empty object" 
     }
 
     expect reply.status() == status and saved() != before
+  })
+}
+
+// This covers routes that are added later too. One that ignored its body would go on to its work,
+// and so get some other status.
+test "every write refuses an unknown field, and a body that isn't a JSON object" {
+  with_server(() => {
+    writes = served_routes().filter(((method, _)) => method != "GET")
+    expect not writes.is_empty()
+    for body in [
+      `{"stray": 1}`,
+      `{"stray": null}`,
+      "[]",
+      "null",
+      "0",
+      `""`,
+      " ",
+      "\{",
+      "\{} \{}",
+      "a=1",
+    ] {
+      lax = writes.filter(((method, pattern)) => {
+        admin().call(method, fill_in_path(pattern, ["1"])[0], body).status() != 400
+      })
+
+      expect (body, lax) == (body, [])
+    }
   })
 }

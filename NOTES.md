@@ -80,6 +80,7 @@ None.
   next remake has to be asked for.
 - A defect elsewhere in a planned remake's piece changes neither the remake nor its plan. The piece
   is still reserved, so it isn't among the report's offcuts.
+- A body of nothing but spaces isn't empty, so it gets 400. A bad body gets 400 before any 404 or 409.
 - Every account may read everything, and do all but mark defects, correct sheets and manage
   accounts.
 - Any manager can add a manager, or give any account but the admin's a new token. No route lists or

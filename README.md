@@ -112,6 +112,9 @@ saved, and is sent again within a day with the same `idempotency-key` header, ge
 except that each request for a token makes a new one. A 409 or a 422 has a `code`, such as
 `does_not_add_up`, `reserved` or `no_offcut`. NOTES.md has the finer rules.
 
+Every write gets 400, and changes nothing, if its body has an unknown field or isn't a JSON object.
+One that needs no fields also takes no body, an empty one or `{}`.
+
 ## What's proved, and what isn't
 
 The numbers are those of the rules in NOTES.md.
@@ -188,7 +191,7 @@ proved, so a route that broke one would fail and save nothing.
 - That a remake can be canceled or spoiled whatever its wood is (14).
 - That a valid request is accepted, that what's saved is what was sent, and that "Birch " and "birch"
   are kept as one finish.
-- That every route refuses a token that's been replaced (7).
+- That every route refuses a token that's been replaced (7), and every write an unknown field.
 - The ancestry, which side of an unplanned remake's cut stays reserved, roles, retries, and that a
   token is never saved.
 

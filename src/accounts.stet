@@ -8,7 +8,7 @@ import server/http { Created }
 import server/row
 import server/verbs { Verbs }
 import ./access { Bearer, Manager, Role }
-import ./api { Name }
+import ./api { Name, NoBody }
 
 pub fn add_routes(edit router: http.Router<Bearer>) {
   router.change("POST /accounts", add_account)
@@ -28,7 +28,7 @@ fn add_account(manager: Manager, edit tx: Tx, new: NewAccount) -> Created<Added>
 }
 
 // The account's last token stops working. `must_change` fails with 404 if no row matches.
-fn replace_token(manager: Manager, edit tx: Tx, id: Int) -> http.Response {
+fn replace_token(manager: Manager, edit tx: Tx, id: Int, _body: NoBody) -> http.Response {
   if id == access.admin_id {
     fail error.conflict(
       "The admin's token is the setting ADMIN_TOKEN. Change that, and restart the server.",

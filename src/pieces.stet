@@ -9,7 +9,7 @@ import server/row
 import server/row_ids { Id }
 import server/verbs { Verbs }
 import ./access { Bearer, Pieces, Sheets, Worker }
-import ./api { Paging }
+import ./api { NoBody, Paging }
 import ./geometry { Rect }
 import ./piece { Patch, Patches, Piece, Status, by_sheet }
 
@@ -92,7 +92,7 @@ fn show_piece(_: Worker, edit tx: Tx, id: Id<Pieces>) -> Inspected {
 }
 
 // The piece stays in the family tree, but is never offered again.
-fn discard_piece(_: Worker, edit tx: Tx, id: Id<Pieces>) {
+fn discard_piece(_: Worker, edit tx: Tx, id: Id<Pieces>, _body: NoBody) {
   check_shelved(get(edit tx, id))
   set_status(edit tx, id, :discarded)
 }

@@ -10,7 +10,7 @@ import server/row
 import server/row_ids { Id }
 import server/verbs { Verbs }
 import ./access { Bearer, Defects, Panels, Pieces, Remakes, Sheets, Worker }
-import ./api { Paging }
+import ./api { NoBody, Paging }
 import ./cabinets { Panel }
 import ./cuts
 import ./geometry { Cut, Extent, Rect }
@@ -121,7 +121,7 @@ fn no_offcut() -> error.Error {
   error.conflict("No offcut on the shelf will do.", code: "no_offcut")
 }
 
-fn start_remake(_: Worker, edit tx: Tx, id: Id<Panels>) -> Created<Job> {
+fn start_remake(_: Worker, edit tx: Tx, id: Id<Panels>, _body: NoBody) -> Created<Job> {
   Need { old_piece_id, original } = need_of(edit tx, id)
   offcuts = shelved_like(edit tx, original)
   offcut = reserve_best(edit tx, offcuts, original) else fail no_offcut()
@@ -222,7 +222,7 @@ fn pass_on(edit tx: Tx, remake: Remake, sides: [Piece], panel: Piece) -> Piece? 
 }
 
 // Fits the new piece. The old one goes on the shelf, where its sound parts can be sawn off.
-fn finish_remake(_: Worker, edit tx: Tx, id: Id<Remakes>) -> Remake {
+fn finish_remake(_: Worker, edit tx: Tx, id: Id<Remakes>, _body: NoBody) -> Remake {
   remake = get_open(edit tx, id)
   original = original_of(edit tx, remake.panel_id)
   new_piece = pieces.get(edit tx, remake.new_piece_id)
@@ -249,7 +249,7 @@ fn abandon(edit tx: Tx, remake: Remake, status: Status, spoiled_by: Id<Defects>?
   closed
 }
 
-fn cancel_remake(_: Worker, edit tx: Tx, id: Id<Remakes>) -> Remake {
+fn cancel_remake(_: Worker, edit tx: Tx, id: Id<Remakes>, _body: NoBody) -> Remake {
   remake = get_open(edit tx, id)
   abandon(edit tx, remake, :canceled)
 }

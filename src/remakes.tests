@@ -4,8 +4,8 @@ import tasks
 import server/scenarios
 import ./main { with_server }
 import ./shop {
-  admin, mark, new_bad_panel, new_cabinet, new_offcut, new_panel, new_sheet, place, refusal, saw,
-  saw_for, status_of,
+  admin, cancel_with_cut, mark, new_bad_panel, new_cabinet, new_offcut, new_panel, new_sheet, place,
+  refusal, saw, saw_for, status_of,
 }
 
 with scenarios
@@ -168,6 +168,50 @@ test "a cut that would ruin a reserved offcut is refused until the remake is can
 
     _ = admin().post("/remakes/{id}/cancel", "")
     expect saw(offcut, "width", "399", "3", "98").status() == 201
+  })
+}
+
+test "an offcut that's sawn too small is canceled with its cut, and isn't offered again" {
+  with_server(() => {
+    offcut = new_offcut("A", 700, 500)
+    (panel, other_panel) = (new_bad_panel("Galaga"), new_bad_panel("Joust"))
+    job = if each(false, true) { shop.plan(panel) } else { shop.remake(panel) }
+    too_small = saw_for(1, "length", "590", "3", "107")
+    expect refusal(too_small) == "409 too_small"
+
+    expect refusal(cancel_with_cut(1, "length", "590", "3", "100")) == "422 does_not_add_up"
+    expect refusal(cancel_with_cut(1, "length", "0", "700", "0")) == "422 leaves_nothing"
+    expect cancel_with_cut(1, "length", "590", "0", "110").status() == 400
+    expect cancel_with_cut(1, "length", "590", "3", `107, "by": 2`).status() == 400
+    expect admin().get("/remakes/1").body == job.body
+
+    canceled = cancel_with_cut(1, "length", "590", "3", "107")
+    expect canceled.status() == 200 and canceled.text_at("status") == "canceled"
+    expect place(canceled, "first.rect") == "590x500 at 0,0"
+    expect place(canceled, "second.rect") == "107x500 at 593,0"
+    for side in ["first", "second"] {
+      expect canceled.text_at("{side}.status") == "shelved"
+      expect canceled.json_at(side) == admin().get("/pieces/{canceled.int_at("{side}.id")}").body
+    }
+
+    expect status_of(offcut) == "cut_up"
+    expect refusal(shop.remake(other_panel)) == "409 no_offcut"
+    expect too_small.text_at("error").contains("POST /remakes/1/cancel")
+  })
+}
+
+test "a cancel's reply is just the remake, and has both sides as well if it came with a cut" {
+  with_server(() => {
+    _ = new_offcut("A", 700, 500)
+    panel = new_bad_panel("Galaga")
+    _ = shop.remake(panel)
+    plain = shop.cancel(1).body
+    expect plain == admin().get("/remakes").json_at("items.0")
+
+    _ = shop.remake(panel)
+    trimmed = cancel_with_cut(2, "length", "0", "3", "697")
+    remake = admin().get("/remakes").json_at("items.1").trim_suffix("}")
+    expect trimmed.body == remake + `,"first":null,"second":` + admin().get("/pieces/4").body + "}"
   })
 }
 

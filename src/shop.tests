@@ -81,18 +81,23 @@ pub fn wood(reply: Reply, path: Str = "wood") -> Text {
   "{reply.text_at("{path}.finish")} {thickness} {reply.text_at("{path}.grain")}"
 }
 
-fn post_cut(path: Str, dimension: Str, first: Str, kerf: Str, second: Str) -> Reply {
-  admin().post(path, """
+fn cut_json(dimension: Str, first: Str, kerf: Str, second: Str) -> Text {
+  """
     \{"dimension": "{dimension}", "first": {first}, "kerf": {kerf}, "second": {second}}
-    """)
+    """
 }
 
 pub fn saw(piece_id: Int, dimension: Str, first: Str, kerf: Str, second: Str) -> Reply {
-  post_cut("/pieces/{piece_id}/cut", dimension, first, kerf, second)
+  admin().post("/pieces/{piece_id}/cut", cut_json(dimension, first, kerf, second))
 }
 
 pub fn saw_for(remake_id: Int, dimension: Str, first: Str, kerf: Str, second: Str) -> Reply {
-  post_cut("/remakes/{remake_id}/cut", dimension, first, kerf, second)
+  admin().post("/remakes/{remake_id}/cut", cut_json(dimension, first, kerf, second))
+}
+
+pub fn cancel_with_cut(remake_id: Int, dimension: Str, first: Str, kerf: Str, second: Str) -> Reply {
+  cut = cut_json(dimension, first, kerf, second)
+  admin().post("/remakes/{remake_id}/cancel", "\{\"cut\": {cut}}")
 }
 
 pub fn status_of(piece_id: Int) -> Text { admin().get("/pieces/{piece_id}").text_at("status") }

@@ -67,6 +67,7 @@ test "the server agrees with a plain model of the shop" {
     "kept the near side of 2",
     "kept the far side of 2",
     "409 too_small",
+    "sawn despite 409 too_small",
     "409 not_cut_to_size",
     "409 remake_closed",
     "409 discarded",
@@ -137,7 +138,12 @@ test "the server agrees with the model when open remakes are given the wrong woo
     reached.add_all(model.outcomes)
   }
 
-  for outcome in ["409 wrong_wood", "canceled with the wrong wood", "spoiled with the wrong wood"] {
+  for outcome in [
+    "409 wrong_wood",
+    "sawn despite 409 wrong_wood",
+    "canceled with the wrong wood",
+    "spoiled with the wrong wood",
+  ] {
     expect reached.has(outcome)
   }
 }

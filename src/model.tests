@@ -151,7 +151,10 @@ fn Model.cut(edit self) {
   reply = shop.saw(id, stroke.dimension(), @mm(stroke.first), @mm(stroke.kerf), @mm(stroke.second))
   if @status(id) != "shelved" { return @expect_refusal(reply, "409 {@status(id)}") }
   if stroke.first + stroke.second == 0 { return @expect_refusal(reply, "422 leaves_nothing") }
+  @shelve_sides(reply, id, stroke)
+}
 
+fn Model.shelve_sides(edit self, reply: Reply, id: Int, stroke: Stroke) {
   sides = @sides(id, stroke)
   @boards.retain((each, _) => each != id)
   for i, name in ["first", "second"] {
@@ -387,7 +390,7 @@ fn Model.work(edit self) {
   if @jobs.is_empty() { return }
   job = @jobs[@rng.below(@jobs.size)]
   match @rng.below(10) {
-    0 => @cancel(job)
+    0 => if @rng.below(3) > 0 { @cancel(job) } else { @cancel_with_cut(job, @any_stroke(job.piece)) }
     1 => @finish(job)
     2..=3 => @cut_for(job, @any_stroke(job.piece))
     else => if @useful_stroke(job) is some(stroke) { @cut_for(job, stroke) } else { @finish(job) }
@@ -424,12 +427,12 @@ fn Model.cut_for(edit self, job: Job, stroke: Stroke) {
     @mm(stroke.kerf),
     @mm(stroke.second),
   )
-  if not @can_finish(job) { return @expect_refusal(reply, "409 wrong_wood") }
+  if not @can_finish(job) { return @refuse_cut(reply, "409 wrong_wood", job, stroke) }
   if stroke.first + stroke.second == 0 { return @expect_refusal(reply, "422 leaves_nothing") }
 
   sides = @sides(job.piece, stroke)
   var moved = copy job
-  kept = @side_kept(edit moved, sides) else return @expect_refusal(reply, "409 too_small")
+  kept = @side_kept(edit moved, sides) else return @refuse_cut(reply, "409 too_small", job, stroke)
   moved.piece = reply.int_at("piece.id")
 
   @boards.retain((each, _) => each != job.piece)
@@ -440,6 +443,15 @@ fn Model.cut_for(edit self, job: Job, stroke: Stroke) {
     expect not reply.contains("leftover")
   } else {
     @add_side(reply, "leftover", sides[1 - kept])
+  }
+}
+
+// Half of the time the saw has already run, so the wood is in two whatever the server said.
+fn Model.refuse_cut(edit self, reply: Reply, wanted: Str, job: Job, stroke: Stroke) {
+  @expect_refusal(reply, wanted)
+  if @rng.below(2) == 0 {
+    @cancel_with_cut(job, stroke)
+    @outcomes.add("sawn despite {wanted}")
   }
 }
 
@@ -496,13 +508,24 @@ fn Model.cancel(edit self, job: Job) {
   @close(job.id, "canceled")
 }
 
+fn Model.cancel_with_cut(edit self, job: Job, stroke: Stroke) {
+  (first, kerf, second) = (@mm(stroke.first), @mm(stroke.kerf), @mm(stroke.second))
+  reply = shop.cancel_with_cut(job.id, stroke.dimension(), first, kerf, second)
+  if stroke.first + stroke.second == 0 { return @expect_refusal(reply, "422 leaves_nothing") }
+
+  expect reply.status() == 200 and shop.status_of(job.piece) == "cut_up"
+  @close(job.id, "canceled")
+  @shelve_sides(reply, job.piece, stroke)
+}
+
 // Somebody hasn't heard that a remake has ended, though its piece may be another's by now.
 fn Model.work_too_late(edit self) {
   if @closed_jobs.is_empty() { return }
   id = @closed_jobs.keys()[@rng.below(@closed_jobs.size)]
-  reply = match @rng.below(3) {
+  reply = match @rng.below(4) {
     0 => admin().post("/remakes/{id}/finish", "")
     1 => admin().post("/remakes/{id}/cancel", "")
+    2 => shop.cancel_with_cut(id, "length", @mm(1), @mm(1), @mm(1))
     else => shop.saw_for(id, "length", @mm(1), @mm(1), @mm(1))
   }
 

@@ -22,6 +22,7 @@ type Act =
   | saw_for_remake
   | finish
   | cancel
+  | cancel_with_cut
   | correct_offcut
   | correct_panel
   | turn_offcut
@@ -35,7 +36,7 @@ fn set_up(acts: [Act], is_planned: Bool) {
   length = if acts.has(:finish) { 600 } else { 700 }
   _ = new_offcut("A", length, if acts.has(:turn_offcut) { 700 } else { 400 })
   for name in ["Galaga", "Joust"] { _ = new_bad_panel(name) }
-  if acts.any(act => act is :saw_for_remake | :finish | :cancel) {
+  if acts.any(act => act is :saw_for_remake | :finish | :cancel | :cancel_with_cut) {
     _ = if is_planned { shop.plan(1) } else { shop.remake(1) }
   }
 }
@@ -53,6 +54,7 @@ fn Act.send(self) -> Text {
     :saw_for_remake => shop.saw_for(1, "length", "97", "3", "600")
     :finish => admin().post("/remakes/1/finish", "")
     :cancel => admin().post("/remakes/1/cancel", "")
+    :cancel_with_cut => shop.cancel_with_cut(1, "length", "97", "3", "600")
     :correct_offcut => shop.correct(1, `{"finish": "oak"}`)
     :correct_panel => shop.correct(3, `{"grain": "along_width"}`)  // the second panel's sheet
     :turn_offcut => shop.correct(1, `{"grain": "along_width"}`)    // It's square, so it still does.
@@ -138,6 +140,8 @@ const correction_rivals: List<(Act, Act)> = [
   (:relabel, :add_sheet),
 ]
 
+const canceled_cut_rivals: List<Act> = [:remake, :plan, :mark, :saw, :saw_for_remake, :cancel]
+
 fn race(acts: [Act], is_planned: Bool) {
   in_order = outcome(acts, is_planned, () => acts.map(act => act.send()))
   reversed = outcome(acts, is_planned, () => acts.reversed().map(act => act.send()).reversed())
@@ -165,6 +169,11 @@ test "so do a correction and a remake of that wood, or two that want one label" 
   set_time_limit(2m)
   (one, other) = each(correction_rivals)
   race([one, other], is_planned: false)
+}
+
+test "so do a cancel that comes with a cut, and another act on that piece" {
+  set_time_limit(2m)
+  race([:cancel_with_cut, each(canceled_cut_rivals)], is_planned: false)
 }
 
 test "two corrections of one sheet at once both take effect" {

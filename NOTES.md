@@ -31,7 +31,8 @@ None.
     panel's first piece, as that piece's sheet then stands. That's the panel's wood and size in all
     of these rules.
 13. No request changes an open remake's `cut_to`.
-14. An open remake can always be canceled.
+14. An open remake can always be canceled, and if a cut comes with that, its piece is never offered
+    at the old size.
 
 ## Other rules
 
@@ -68,10 +69,11 @@ None.
 - A panel has one open remake at a time, of either kind. Asking for another gets `already_remaking`,
   even if a correction has since made the fitted piece right.
 - When an unplanned remake's piece is cut, the smaller side that still covers the panel stays
-  reserved. If neither does, the cut is refused until the remake is canceled.
+  reserved. If neither does, the cut is refused, and can be sent with a cancel instead.
 - When a planned remake's piece is cut, the side that holds the place stays reserved. If the blade
   goes into the place, one of the two sides is chosen as at the start, and gets a new place. The rest
   of the shelf isn't looked at, and if neither side has room, the cut is refused.
+- A cancel takes any cut that adds up, even one that leaves room for the panel, or of the wrong wood.
 - A plan keeps the `kerf` that it was asked for with, whatever blade a recorded cut had.
 - A remake is finished only once its piece is exactly the panel's size. The old piece then goes on
   the shelf, condemned or sound as it was. If it's sound, it may be fitted again.

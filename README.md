@@ -60,6 +60,14 @@ side before the far one. Send the first to `POST /remakes/:id/cut` as it is, and
 rest. Any other cut that leaves room may be recorded too, and the plan follows it. Both fields are
 null unless the remake is planned and open.
 
+## A cut that ruins a reserved piece
+
+If neither side of a cut has room for the panel, `POST /remakes/:id/cut` gets 409 `too_small`. If
+the wood is already sawn, send that cut to `POST /remakes/:id/cancel`, as in
+`{"cut": {"dimension": "length", "first": 590, "kerf": 3, "second": 107}}`. That cancels the remake
+and records the cut in one step, or does neither. The reply is the remake, with `first` and `second`
+as a plain cut shows them.
+
 ## Correcting a sheet
 
 `POST /sheets/:id/correct` takes any of `label`, `finish`, `thickness` and `grain`, and leaves the
@@ -78,7 +86,7 @@ shelves that piece, still sound.
 
 An open remake can still have the wrong wood, if a sheet was changed in the database itself or an
 earlier release reserved its piece. Its cuts and its finish then get 409 `wrong_wood` and change
-nothing. Canceling it and marking defects work as usual.
+nothing. Canceling it, with or without a cut, and marking defects work as usual.
 
 A panel that's recorded with the wrong piece is final. No route changes its first piece.
 
@@ -101,7 +109,7 @@ A panel that's recorded with the wrong piece is final. No route changes its firs
 | `POST /panels/:id/remakes` | Reserves an offcut for a panel that's condemned or the wrong wood, and gives the size to cut it to |
 | `POST /panels/:id/planned-remakes` | The same, but the piece may be flawed or a whole sheet, and it also gives a place and the cuts |
 | `POST /remakes/:id/cut` | Records a cut of the reserved piece |
-| `POST /remakes/:id/finish`, `POST /remakes/:id/cancel` | Fits the reserved piece, or puts it back on the shelf |
+| `POST /remakes/:id/finish`, `POST /remakes/:id/cancel` | Fits the reserved piece, or puts it back on the shelf. A cancel may have a `cut` of that piece |
 | `GET /remakes?status=`, `GET /remakes/:id` | Shows remakes, which are `open`, `done`, `canceled` or `spoiled` |
 | `POST /accounts` | Adds a `name` with the `role` of `operator`, `inspector` or `manager`. For managers |
 | `POST /accounts/:id/token` | Gives an account a new token, and ends its last. For managers. Account 1 is refused, since its token is `ADMIN_TOKEN` |
@@ -188,14 +196,15 @@ proved, so a route that broke one would fail and save nothing.
 - That the piece which the proved calculations take for the panel is its first (12).
 - That a correction finds each open remake of its sheet, and no other, and that one that's refused
   changes nothing. Also that no other request changes an open remake's `cut_to` (13).
-- That a remake can be canceled or spoiled whatever its wood is (14).
+- That a remake can be canceled or spoiled whatever its wood is, and that a cancel and its cut are
+  saved together (14).
 - That a valid request is accepted, that what's saved is what was sent, and that "Birch " and "birch"
   are kept as one finish.
 - That every route refuses a token that's been replaced (7), and every write an unknown field.
 - The ancestry, which side of an unplanned remake's cut stays reserved, roles, retries, and that a
   token is never saved.
 
-The tests compare the server with a plain model of the shop, and each of 38 races for one offcut or
+The tests compare the server with a plain model of the shop, and each of 45 races for one offcut or
 label with its two orders. They also search for a request that breaks a rule, retry an unplanned
 remake after every single fault that can be injected, run two real servers on one database, and fill
 a shelf with 50,000 offcuts, from which a remake of either kind takes about 0.3 s. Planning takes

@@ -14,18 +14,22 @@ pub fn add_routes(edit router: http.Router<Bearer>) {
   router.change("POST /pieces/:id/cut", record_cut)
 }
 
-data Children { first: Inspected?, second: Inspected? }
-Children is Json { writes_null = true }
+pub data Children { first: Inspected?, second: Inspected? }
+pub Children is Json { writes_null = true }
 
 fn record_cut(caller: Worker, edit tx: Tx, id: Id<Pieces>, cut: Cut) -> Created<Children> {
+  Created(cut_shelved(edit tx, caller, id, cut))
+}
+
+pub fn cut_shelved(edit tx: Tx, by: Worker, id: Id<Pieces>, cut: Cut) -> Children {
   parent = pieces.get(edit tx, id)
   pieces.check_shelved(parent)
-  (first, second) = cut_up(edit tx, caller, parent, cut)
+  (first, second) = cut_up(edit tx, by, parent, cut)
 
-  Created(Children {
+  Children {
     first: if first is some(child) { pieces.inspect(edit tx, child) } else { none },
     second: if second is some(child) { pieces.inspect(edit tx, child) } else { none },
-  })
+  }
 }
 
 // Saves a cut of a piece that the caller has the right to use, and shelves its two sides.

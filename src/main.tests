@@ -163,13 +163,14 @@ fn set_up_workers(name: Str) -> Customer {
     if job.ends_with("sawn") { _ = shop.saw_as_planned(planned) }
   }
 
-  for job in ["canceled", "finished", "sawn", "unsawn", "also unsawn"] {
+  for job in ["canceled", "ruined", "finished", "sawn", "unsawn", "also unsawn"] {
     _ = shop.new_offcut("{name} {job} offcut", 700, 400)
     id = shop.remake(shop.new_bad_panel("{name} {job}")).int_at("id")
     if job.ends_with("unsawn") { continue }
 
     piece_id = shop.saw_for(id, "length", "600", "3", "97").int_at("piece.id")
     if job == "finished" { _ = admin().post("/remakes/{id}/finish", "") }
+    if job == "ruined" { _ = shop.cancel_with_cut(id, "width", "200", "3", "197") }
     if job == "canceled" {
       _ = admin().post("/remakes/{id}/cancel", "")
       _ = admin().post("/pieces/{piece_id}/discard", "")

@@ -390,7 +390,11 @@ fn Model.work(edit self) {
   if @jobs.is_empty() { return }
   job = @jobs[@rng.below(@jobs.size)]
   match @rng.below(10) {
-    0 => if @rng.below(3) > 0 { @cancel(job) } else { @cancel_with_cut(job, @any_stroke(job.piece)) }
+    0 => if @rng.below(3) > 0 {
+      @cancel(job)
+    } else {
+      @cancel_with_cut(job, @any_stroke(job.piece))
+    }
     1 => @finish(job)
     2..=3 => @cut_for(job, @any_stroke(job.piece))
     else => if @useful_stroke(job) is some(stroke) { @cut_for(job, stroke) } else { @finish(job) }

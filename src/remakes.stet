@@ -10,7 +10,7 @@ import server/row
 import server/row_ids { Id }
 import server/verbs { Verbs }
 import ./access { Bearer, Defects, Panels, Pieces, Remakes, Sheets, Worker }
-import ./api { NoBody, Paging }
+import ./api { NoBody, Optional, Paging }
 import ./cabinets { Panel }
 import ./cuts
 import ./geometry { Cut, Extent, Rect }
@@ -172,7 +172,7 @@ fn reserve_best(edit tx: Tx, offcuts: [Piece], panel: Piece) -> Piece? {
 fn check_wood(edit tx: Tx, remake: Remake, reserved: Piece, original: Piece) {
   if not replacement.still_suits(reserved, plan_of(edit tx, remake)?.place, original) {
     fail error.conflict(
-      "The reserved piece is the wrong wood for the panel. Cancel the remake.",
+      "The reserved piece is the wrong wood for the panel. Cancel the remake, with a \"cut\" if the piece has been sawn.",
       code: "wrong_wood",
     )
   }
@@ -190,7 +190,7 @@ fn cut_for_remake(by: Worker, edit tx: Tx, id: Id<Remakes>, cut: Cut) -> Created
 
   children = [first, second].filter_map(side => side)
   heir = pass_on(edit tx, remake, children, original) else fail error.conflict(
-    "Neither side would be large enough for the panel. To record this cut, cancel the remake.",
+    "Neither side would be large enough for the panel. To record this cut, send it as \"cut\" to POST /remakes/{id.value}/cancel.",
     code: "too_small",
   )
 
@@ -249,9 +249,29 @@ fn abandon(edit tx: Tx, remake: Remake, status: Status, spoiled_by: Id<Defects>?
   closed
 }
 
-fn cancel_remake(_: Worker, edit tx: Tx, id: Id<Remakes>, _body: NoBody) -> Remake {
-  remake = get_open(edit tx, id)
-  abandon(edit tx, remake, :canceled)
+data Cancellation { cut: Cut? }
+Cancellation is Json { null_is_none = false }
+
+// The sides are left out if there was no cut. If there was, one that it didn't leave is null.
+data Canceled is Json {
+  remake: Flat<Remake>,
+  first: Inspected?? = none,
+  second: Inspected?? = none,
+}
+
+// If the piece has been sawn, its cut is recorded in this same transaction, so nobody sees it on
+// the shelf at its old size.
+fn cancel_remake(
+  by: Worker,
+  edit tx: Tx,
+  id: Id<Remakes>,
+  body: Optional<Cancellation>,
+) -> Canceled {
+  open = get_open(edit tx, id)
+  remake = Flat(abandon(edit tx, open, :canceled))
+  cut = body.fields?.cut else return Canceled { remake }
+  sides = cuts.cut_shelved(edit tx, by, open.new_piece_id, cut)
+  Canceled { remake, first: some(sides.first), second: some(sides.second) }
 }
 
 // Ends the remakes that were counting on the wood in a defect's patch, which has condemned these

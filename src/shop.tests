@@ -95,7 +95,13 @@ pub fn saw_for(remake_id: Int, dimension: Str, first: Str, kerf: Str, second: St
   admin().post("/remakes/{remake_id}/cut", cut_json(dimension, first, kerf, second))
 }
 
-pub fn cancel_with_cut(remake_id: Int, dimension: Str, first: Str, kerf: Str, second: Str) -> Reply {
+pub fn cancel_with_cut(
+  remake_id: Int,
+  dimension: Str,
+  first: Str,
+  kerf: Str,
+  second: Str,
+) -> Reply {
   cut = cut_json(dimension, first, kerf, second)
   admin().post("/remakes/{remake_id}/cancel", "\{\"cut\": {cut}}")
 }

@@ -15,7 +15,7 @@ pub fn add_routes(edit router: http.Router<Bearer>) {
 }
 
 pub data Children { first: Inspected?, second: Inspected? }
-pub Children is Json { writes_null = true }
+Children is Json { writes_null = true }
 
 fn record_cut(caller: Worker, edit tx: Tx, id: Id<Pieces>, cut: Cut) -> Created<Children> {
   Created(cut_shelved(edit tx, caller, id, cut))

@@ -434,9 +434,9 @@ pub Migrations is db.Schema {
       "suits_its_panels_first_piece",
       """
         create view first_blank as
-          select oldest.panel_id, blank.*
-          from remake oldest join blank on blank.id = oldest.old_piece_id
-          where oldest.id = (select min(id) from remake where panel_id = oldest.panel_id);
+          select panel.id as panel_id, blank.*
+          from panel join blank on blank.id = (
+            select old_piece_id from remake where panel_id = panel.id order by remake.id limit 1);
 
         create or replace function suits_its_panel() returns trigger language plpgsql as $$
         begin
@@ -463,10 +463,12 @@ pub Migrations is db.Schema {
 
         create or replace function check_open_remakes() returns trigger language plpgsql as $$
         begin
+          with on_sheet as (select id from piece where sheet_id = new.id)
           update remake set status = status
-          where status = 'open' and new.id in (
-            (select sheet_id from piece where id = remake.new_piece_id),
-            (select sheet_id from first_blank where panel_id = remake.panel_id));
+          where status = 'open' and (new_piece_id in (select id from on_sheet) or (
+            select old_piece_id from remake oldest
+            where oldest.panel_id = remake.panel_id order by oldest.id limit 1
+          ) in (select id from on_sheet));
           return null;
         end $$
         """,

@@ -294,12 +294,12 @@ pub fn spoiled_by(edit tx: Tx, defect_id: Id<Defects>) -> List<Remake> {
 // be the sheet of the panel's original or of the reserved piece.
 pub fn in_the_way(edit tx: Tx, sheet_id: Id<Sheets>, wood: Wood) -> List<Remake> {
   open = tx.all<Remake>("""
+    with on_sheet as (select id from {access.pieces()} where sheet_id = {sheet_id})
     select * from {access.remakes()}
-    where remake.status = 'open' and {sheet_id} in (
-      (select sheet_id from {access.pieces()} where piece.id = remake.new_piece_id),
-      (select sheet_id from {access.pieces()} where piece.id = (
-        select old_piece_id from {access.remakes()} as oldest
-        where oldest.panel_id = remake.panel_id order by oldest.id limit 1)))
+    where status = 'open' and (new_piece_id in (select id from on_sheet) or (
+      select old_piece_id from {access.remakes()} as oldest
+      where oldest.panel_id = remake.panel_id order by oldest.id limit 1
+    ) in (select id from on_sheet))
     order by id
     """)
 

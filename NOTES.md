@@ -47,8 +47,9 @@ None.
   That remake keeps its piece, even if a smaller one would now do.
 - A remake gets `wrong_wood` for another finish or thickness, for too little wood with the grains in
   line, or for a place that lies the wrong way. That comes before `does_not_add_up`, `too_small` and
-  `not_cut_to_size`. It stands in the way of any correction of its two sheets, even of a label, but
-  one that puts its wood right and keeps its `cut_to`. After that it goes on.
+  `not_cut_to_size`.
+- Such a remake is in the way of every correction of its two sheets, even of a label, unless that
+  puts its wood right and keeps its `cut_to`. It can then go on.
 - A closed remake's `cut_to` goes by the grains as they're now recorded, so a correction may turn it.
 - A correction that shows a finished remake to be wrong is accepted, and nothing points that panel
   out. A square piece whose grain is turned isn't wrong.
@@ -73,7 +74,7 @@ None.
 - When a planned remake's piece is cut, the side that holds the place stays reserved. If the blade
   goes into the place, one of the two sides is chosen as at the start, and gets a new place. The rest
   of the shelf isn't looked at, and if neither side has room, the cut is refused.
-- A cancel takes any cut that adds up, even one that leaves room for the panel, or of the wrong wood.
+- A cancel takes any cut that a shelved piece would, even one that leaves room for the panel.
 - A plan keeps the `kerf` that it was asked for with, whatever blade a recorded cut had.
 - A remake is finished only once its piece is exactly the panel's size. The old piece then goes on
   the shelf, condemned or sound as it was. If it's sound, it may be fitted again.
@@ -82,7 +83,7 @@ None.
   next remake has to be asked for.
 - A defect elsewhere in a planned remake's piece changes neither the remake nor its plan. The piece
   is still reserved, so it isn't among the report's offcuts.
-- A body of nothing but spaces isn't empty, so it gets 400. A bad body gets 400 before any 404 or 409.
+- A body of nothing but spaces isn't empty, so it gets 400.
 - Every account may read everything, and do all but mark defects, correct sheets and manage
   accounts.
 - Any manager can add a manager, or give any account but the admin's a new token. No route lists or

@@ -170,17 +170,17 @@ proved, so a route that broke one would fail and save nothing.
 
 - A sheet has one whole piece, of its own size. A cut adds up, and each of its sides is saved exactly
   once, where the cut put it. A piece is cut once, and never moves (1, 2).
-- A cut, a piece, a panel, a defect or a remake is never deleted. A defect never moves, and a sheet's size
-  never changes. So a piece stays condemned, or sound, through a correction (11).
+- A cut, a piece, a panel, a defect or a remake is never deleted. A defect never moves, and a
+  sheet's size never changes. So a piece stays condemned, or sound, through a correction (11).
 - A piece has no finish, thickness or grain but its sheet's, since only that row stores them (10).
 - Only a shelved piece is reserved, and for one remake. A piece is at most one panel, and a
   discarded piece stays discarded (4).
 - A remake begins only if its panel's piece is condemned or the wrong wood.
 - A reserved piece has no defect in its place, or anywhere if its remake is unplanned. A piece has
-  none at the moment that it's fitted. Whenever a remake is written as open or done, its piece has its panel's finish
-  and thickness and covers it with their grains in line, and it's fitted only at the panel's size. A
-  place lies within its piece, and has the panel's size and grain. A panel gets another piece only by
-  finishing its remake. All of that goes by the panel's first piece (5, 12).
+  none at the moment that it's fitted. Whenever a remake is written as open or done, its piece has
+  its panel's finish and thickness and covers it with their grains in line, and it's fitted only at
+  the panel's size. A place lies within its piece, and has the panel's size and grain. All of that
+  goes by the panel's first piece. A panel gets another piece only by finishing its remake (5, 12).
 - When a sheet's wood changes, its open remakes are checked again in that way (5, 9). If one is
   started at the same moment, that needs both writers to be serializable, as the server is.
 - A remake has a whole sheet only if it's planned, and was saved with `open_sheet` (8).
@@ -206,7 +206,8 @@ proved, so a route that broke one would fail and save nothing.
 
 The tests compare the server with a plain model of the shop, and each of 45 races for one offcut or
 label with its two orders. They also search for a request that breaks a rule, retry an unplanned
-remake after every single fault that can be injected, run two real servers on one database, and fill
-a shelf with 50,000 offcuts, from which a remake of either kind takes about 0.3 s. Planning takes
-about 0.02 s on a sheet with 200 defects, and 0.3 s among 500 such sheets. Correcting a sheet takes
-about 0.5 s if it has 1,000 open remakes, and under 0.01 s if it has none.
+remake after every single fault that can be injected, change a sheet in psql while a remake reserves
+its offcut, run two real servers on one database, and fill a shelf with 50,000 offcuts, from which a
+remake of either kind takes about 0.3 s. Planning takes about 0.02 s on a sheet with 200 defects,
+and 0.3 s among 500 such sheets. Correcting a sheet takes about 0.5 s if it has 1,000 open remakes,
+and under 0.01 s if it has none.

@@ -2,7 +2,7 @@
 """Somebody changes an offcut's thickness in psql while a remake reserves it, and both are saved."""
 import json
 import os
-import subprocess
+from subprocess import PIPE, Popen
 
 from lib.shop import running
 
@@ -13,7 +13,7 @@ def remake_from_wrong_wood(server, name):
     panel = server.bad_panel(name)
 
     command = ["psql", os.environ["DATABASE_URL"], "-qAt", "-v", "ON_ERROR_STOP=1"]
-    with subprocess.Popen(command, stdin=subprocess.PIPE, stdout=subprocess.PIPE, text=True) as psql:
+    with Popen(command, stdin=PIPE, stdout=PIPE, text=True) as psql:
         change = f"begin; update sheet set thickness = 12 where id = {sheet['id']} returning id;"
         print(change, file=psql.stdin, flush=True)
         assert int(psql.stdout.readline()) == sheet["id"]

@@ -8,30 +8,28 @@ None.
 
 1. No wood appears or vanishes: the two pieces and the blade's width add up exactly to the
    dimension that was cut.
-2. Every piece is shown where it really lay in its sheet, and no piece is cut up twice.
-3. A piece is condemned if its own rectangle overlaps a defect, and only then. The inspector is told
-   every panel and cabinet that this affects.
+2. Every piece is shown where it really lay in its sheet, and no piece is cut up twice. Nothing moves
+   or resizes a piece, not even a correction.
+3. A piece is condemned if its own rectangle overlaps a defect, and only then, whatever its sheet is
+   corrected to. The inspector is told every panel and cabinet that this affects.
 4. A replacement is never taken from a piece that's been cut up or thrown away, or that's now
    reserved or a panel. So a piece is never promised to two remakes, of either kind, even if they're
    asked for at once.
-5. A replacement is sound, has the panel's finish and thickness, and is large enough with its grain
-   running the same way. A planned remake may reserve a condemned piece, and then it's the place, and
-   the piece that's finally fitted, that are sound.
-6. No larger offcut is taken while a smaller one would do. A planned remake keeps to this within each
-   of its groups: sound offcuts, condemned offcuts and whole sheets.
+5. However often a panel is remade, its replacement is sound and matches the panel's first piece, as
+   that piece's sheet then stands. It has that finish and thickness, its grain runs the same way, it's
+   large enough when it's reserved, and it's exactly that size when it's fitted. A planned remake may
+   reserve a condemned piece, and then it's the place, and the piece that's finally fitted, that are
+   sound.
+6. No flawed offcut is taken while a sound one would do, and no sheet is opened while an offcut has
+   room, or without being asked for. Within each of those three groups, no larger piece is taken
+   while a smaller one would do.
 7. An account has at most one token that works. One that's been replaced does nothing more, even in
    a request that was still arriving. Only a request whose work had already begun is finished.
-8. No flawed offcut is taken while a sound one would do. No sheet is opened while an offcut has room,
-   or without being asked for.
-9. Recording a plan's cuts just as they're given always ends with a sound piece of the panel's size
+8. Recording a plan's cuts just as they're given always ends with a sound piece of the panel's size
    and grain, at the place, unless a defect is marked there meanwhile.
-10. A sheet and all of its pieces always show the same finish, thickness and grain.
-11. A correction never moves or resizes a piece, or changes whether it's condemned.
-12. However often a panel is remade, a replacement is fitted only with the wood and size of the
-    panel's first piece, as that piece's sheet then stands. That's the panel's wood and size in all
-    of these rules.
-13. No request changes an open remake's `cut_to`.
-14. An open remake can always be canceled, and if a cut comes with that, its piece is never offered
+9. A sheet and all of its pieces always show the same finish, thickness and grain.
+10. No request changes an open remake's `cut_to`.
+11. An open remake can always be canceled, and if a cut comes with that, its piece is never offered
     at the old size.
 
 ## Other rules

@@ -144,24 +144,24 @@ read from the database. None says that the right ones are read, or that the answ
 - A planned remake picks a shelved piece that has the panel's finish and thickness, and has room. It
   prefers a sound offcut, then a condemned one, and then a whole sheet, but only with `open_sheet`.
   Within that group it picks the smallest, or the older of equals. It picks none only if no piece
-  that it may use has room (4, 6, 8).
+  that it may use has room (4, 6).
 - The place lies within that piece, has the panel's size and grain, and overlaps no defect. Of all
   such places, it has the lowest `x`, and then the lowest `y` (5).
 - Following a plan takes at most four cuts, each of which adds up, and ends with a piece that's
-  exactly the place (9).
+  exactly the place (8).
 - After any cut of a planned remake's piece, the side that holds the place is picked. If neither
-  does, a side and a place are picked from the two as at the start (9).
+  does, a side and a place are picked from the two as at the start (8).
 - The size to cut a replacement to is the panel's own, with its grain the same way. Only that size
   counts as cut to size (5).
 - A fitted piece counts as the wrong wood exactly when its finish, its thickness, or its size along
   or across the grain isn't the panel's.
 - An open remake's wood counts as right exactly when its piece has the panel's finish and thickness,
   and the panel fits with their grains in line. If it's planned, the place has to be just the
-  panel's size, so the plan ends with a piece that can be fitted (5, 9).
-- A piece whose wood is right, and that's cut to size, is just the panel's wood and size (12).
+  panel's size, so the plan ends with a piece that can be fitted (5, 8).
+- A piece whose wood is right, and that's cut to size, is just the panel's wood and size (5).
 - An open remake allows a correction exactly when its wood would then be right, and the panel
   wouldn't be turned on it or is square. So a piece that's sawn to the earlier `cut_to` can still be
-  fitted (13).
+  fitted (10).
 - A remake whose wood is right, and is from the sheet of the panel's first piece, allows any
   correction of that sheet.
 
@@ -171,8 +171,8 @@ proved, so a route that broke one would fail and save nothing.
 - A sheet has one whole piece, of its own size. A cut adds up, and each of its sides is saved exactly
   once, where the cut put it. A piece is cut once, and never moves (1, 2).
 - A cut, a piece, a panel, a defect or a remake is never deleted. A defect never moves, and a
-  sheet's size never changes. So a piece stays condemned, or sound, through a correction (11).
-- A piece has no finish, thickness or grain but its sheet's, since only that row stores them (10).
+  sheet's size never changes. So a piece stays condemned, or sound, through a correction (2, 3).
+- A piece has no finish, thickness or grain but its sheet's, since only that row stores them (9).
 - Only a shelved piece is reserved, and for one remake. A piece is at most one panel, and a
   discarded piece stays discarded (4).
 - A remake begins only if its panel's piece is condemned or the wrong wood.
@@ -180,24 +180,24 @@ proved, so a route that broke one would fail and save nothing.
   none at the moment that it's fitted. Whenever a remake is written as open or done, its piece has
   its panel's finish and thickness and covers it with their grains in line, and it's fitted only at
   the panel's size. A place lies within its piece, and has the panel's size and grain. All of that
-  goes by the panel's first piece. A panel gets another piece only by finishing its remake (5, 12).
-- When a sheet's wood changes, its open remakes are checked again in that way (5, 9). If one is
+  goes by the panel's first piece. A panel gets another piece only by finishing its remake (5).
+- When a sheet's wood changes, its open remakes are checked again in that way (5, 8). If one is
   started at the same moment, that needs both writers to be serializable, as the server is.
-- A remake has a whole sheet only if it's planned, and was saved with `open_sheet` (8).
+- A remake has a whole sheet only if it's planned, and was saved with `open_sheet` (6).
 - No token is stored for the admin's account (7).
 
 **Only tested.**
 
-- That a remake reads every piece that could do, and so that no better one was missed (6, 8).
+- That a remake reads every piece that could do, and so that no better one was missed (6).
 - The order of a plan's cuts and the `kerf` of each, that a remake is saved with the side and place
-  that were chosen (9), and that a defect beside the place leaves it open.
+  that were chosen (8), and that a defect beside the place leaves it open.
 - That the right defects are read for a piece, and that a defect's report names every panel, cabinet
   and offcut (3).
-- That the piece which the proved calculations take for the panel is its first (12).
+- That the piece which the proved calculations take for the panel is its first (5).
 - That a correction finds each open remake of its sheet, and no other, and that one that's refused
-  changes nothing. Also that no other request changes an open remake's `cut_to` (13).
+  changes nothing. Also that no other request changes an open remake's `cut_to` (10).
 - That a remake can be canceled or spoiled whatever its wood is, and that a cancel and its cut are
-  saved together (14).
+  saved together (11).
 - That a valid request is accepted, that what's saved is what was sent, and that "Birch " and "birch"
   are kept as one finish.
 - That every route refuses a token that's been replaced (7), and every write an unknown field.

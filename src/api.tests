@@ -94,3 +94,22 @@ test "every write refuses an unknown field, and a body that isn't a JSON object"
     }
   })
 }
+
+test "an id that nothing has gets 404" {
+  with_server(() => {
+    set_up()
+    for path in [
+      "/sheets/99",
+      "/sheets/99/defects",
+      "/defects/99",
+      "/panels/99",
+      "/cabinets/99/panels",
+      "/remakes/99",
+    ] {
+      expect "{path}: {admin().get(path).status()}" == "{path}: 404"
+    }
+
+    expect shop.saw_for(99, "length", "600", "3", "97").status() == 404
+    expect shop.finish(99).status() == 404 and shop.cancel(99).status() == 404
+  })
+}

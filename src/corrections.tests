@@ -177,6 +177,20 @@ test "a correction that would turn an open remake's cut_to waits until that's ca
   })
 }
 
+test "a refusal counts the remakes in the way and names the oldest, unless the label is taken too" {
+  with_server(() => {
+    shop.reserve_both_sides()
+    entered = shown(1)
+
+    refused = correct(1, `{"finish": "oak"}`)
+    expect refusal(refused) == "409 remake_in_the_way"
+    expect refused.contains("2 in all, starting with remake 1.") and shown(1) == entered
+
+    expect refusal(correct(1, `{"finish": "oak", "label": "Galaga"}`)) == "409 label_taken"
+    expect shown(1) == entered
+  })
+}
+
 // ## Corrections that a remake doesn't stand in the way of
 
 test "the grain may be turned under the remake of a square panel" {
@@ -214,6 +228,18 @@ test "a remake from its panel's own sheet goes on, whatever that's corrected to"
     sawn = shop.saw_for(1, "length", "600", "3", "97")
     expect shop.wood(sawn, "piece.wood") == "oak 12 along_width"
     expect finish(1).text_at("status") == "done"
+  })
+}
+
+test "a canceled remake's cut_to follows a correction of the grain" {
+  with_server(() => {
+    _ = new_offcut("A", 700, 700)
+    expect shop.cut_to(shop.remake(new_bad_panel("Galaga"))) == "600x400"
+    expect shop.cancel(1).status() == 200
+
+    expect correct(1, `{"grain": "along_width"}`).status() == 200
+    canceled = admin().get("/remakes/1")
+    expect canceled.text_at("status") == "canceled" and shop.cut_to(canceled) == "400x600"
   })
 }
 

@@ -1,5 +1,5 @@
 import keys { KeyChecks }
-import server/scenarios
+import server/scenarios { Reply }
 import ./main { with_server }
 import ./shop { admin, hire, mark, names, new_cabinet, new_panel, new_sheet, refusal, saw }
 
@@ -61,6 +61,22 @@ test "a defect has to lie on its sheet" {
     expect mark(1, "100000", "0").status() == 400 and mark(1, "0", "0", "0").status() == 400
     expect mark(2, "0", "0").status() == 404
     expect mark(1, "2430", "1210").status() == 201
+  })
+}
+
+fn mark_with_note(note: Str) -> Reply {
+  rect = `{"x": 0, "y": 0, "length": 5, "width": 5}`
+  admin().post("/sheets/1/defects", "\{\"rect\": {rect}, \"note\": \"{note}\"}")
+}
+
+test "a defect's note has up to 1,000 characters, and is empty if it's left out" {
+  with_server(() => {
+    _ = new_sheet("A")
+    longest = mark_with_note("é".repeat(1_000))
+    expect longest.status() == 201 and longest.text_at("defect.note") == "é".repeat(1_000)
+    expect admin().get("/defects/1").body == longest.body
+    expect mark_with_note("é".repeat(1_001)).status() == 400
+    expect mark(1, "0", "0").text_at("defect.note") == ""
   })
 }
 

@@ -176,6 +176,21 @@ test "a defect spoils a planned remake only if it overlaps the place" {
   })
 }
 
+test "a defect in two reserved pieces spoils the unplanned remake, and not a plan that it misses" {
+  with_server(() => {
+    shop.reserve_both_sides()
+    before = admin().get("/remakes/1")
+
+    report = mark(1, "690", "0", "20", "10")
+    expect report.int_at("spoiled_remakes.size") == 1 and report.int_at("spoiled_remakes.0.id") == 2
+    expect report.json_at("offcut_ids") == "[3]"
+
+    after = admin().get("/remakes/1")
+    expect after.text_at("status") == "open" and after.json_at("piece.is_condemned") == "true"
+    expect after.json_at("place") == before.json_at("place") and cuts(after) == cuts(before)
+  })
+}
+
 test "a defect that's marked beside the place counts when a cut calls for a new one" {
   with_server(() => {
     _ = new_knotty_offcut()
@@ -229,5 +244,49 @@ test "the sound part of a panel that's been taken out can be planned on" {
     _ = finish(job)
     planned = shop.plan(panel)
     expect planned.int_at("piece.id") == large and place(planned, "place") == "600x400 at 10,0"
+  })
+}
+
+test "a whole sheet that's been taken out as a panel is planned on only with open_sheet" {
+  with_server(() => {
+    whole = new_sheet("A", "900", "400").int_at("piece_id")
+    _ = shop.new_panel(shop.new_cabinet("Tron"), "side", whole)
+    _ = mark(1, "0", "0")
+    _ = new_offcut("B", 900, 400)
+    expect finish(shop.remake(1)).status() == 200 and status_of(whole) == "shelved"
+
+    panel = new_bad_panel("Galaga")
+    expect refusal(shop.plan(panel)) == "409 no_offcut"
+    job = shop.plan(panel, open_sheet: true)
+    expect job.int_at("piece.id") == whole and place(job, "place") == "600x400 at 10,0"
+    expect cuts(job) == ["length 7/3/890", "length 600/3/287"]
+  })
+}
+
+// Sends a request twice under one idempotency key, and expects the same reply to both.
+fn post_twice(key: Str, path: Str, body: Str) -> Reply {
+  client = admin().with_header("idempotency-key", key)
+  (reply, repeat) = (client.post(path, body), client.post(path, body))
+  expect repeat.status() == reply.status() and repeat.body == reply.body
+  reply
+}
+
+test "a plan, its cut and a cancel with a cut are each done once, if they're repeated with a key" {
+  with_server(() => {
+    (small, large) = (new_offcut("A", 700, 500), new_offcut("B", 800, 500))
+    panel = new_bad_panel("Galaga")
+    rip = `{"dimension": "width", "first": 400, "kerf": 3, "second": 97}`
+    ruin = `{"cut": {"dimension": "length", "first": 590, "kerf": 3, "second": 107}}`
+
+    expect post_twice("plan", "/panels/{panel}/planned-remakes", `{"kerf": 3}`).status() == 201
+    ripped = post_twice("cut", "/remakes/1/cut", rip)
+    expect ripped.status() == 201
+    expect post_twice("cancel", "/remakes/1/cancel", ruin).status() == 200
+
+    // Sheet 1 has its whole piece, the offcut, and two sides from each of these cuts.
+    expect admin().get("/pieces?sheet_id=1").int_at("items.size") == 6
+    expect status_of(small) == "cut_up" and status_of(ripped.int_at("piece.id")) == "cut_up"
+    expect status_of(large) == "shelved" and admin().get("/remakes").int_at("items.size") == 1
+    expect refusal(admin().post("/remakes/1/cancel", ruin)) == "409 remake_closed"
   })
 }

@@ -200,6 +200,21 @@ test "an offcut that's sawn too small is canceled with its cut, and isn't offere
   })
 }
 
+test "a cancel takes a cut that leaves room for the panel, and the next remake reserves that side" {
+  with_server(() => {
+    _ = new_offcut("A", 700, 500)
+    panel = new_bad_panel("Galaga")
+    _ = shop.remake(panel)
+
+    canceled = cancel_with_cut(1, "length", "650", "3", "47")
+    expect canceled.status() == 200
+    expect place(canceled, "first.rect") == "650x500 at 0,0"
+    expect place(canceled, "second.rect") == "47x500 at 653,0"
+    for side in ["first", "second"] { expect status_of(canceled.int_at("{side}.id")) == "shelved" }
+    expect shop.remake(panel).int_at("piece.id") == canceled.int_at("first.id")
+  })
+}
+
 test "a cancel's reply is just the remake, and has both sides as well if it came with a cut" {
   with_server(() => {
     _ = new_offcut("A", 700, 500)

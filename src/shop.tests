@@ -181,3 +181,12 @@ pub fn cuts(job: Reply) -> List<Text> {
 pub fn saw_as_planned(job: Reply) -> Reply {
   admin().post("/remakes/{job.int_at("id")}/cut", job.json_at("cuts.0"))
 }
+
+// Cuts sheet 1 into pieces 2 and 3. Remake 1 is planned, and reserves the first, and remake 2 is
+// unplanned, and reserves the second.
+pub fn reserve_both_sides() {
+  _ = saw(new_sheet("A", "1403", "500").int_at("piece_id"), "length", "700", "3", "700")
+  planned = plan(new_bad_panel("Galaga"))
+  expect planned.int_at("piece.id") == 2 and place(planned, "place") == "600x400 at 0,0"
+  expect remake(new_bad_panel("Joust")).int_at("piece.id") == 3
+}

@@ -150,7 +150,7 @@ test "a correction that an open remake couldn't go on with waits until that's ca
     }
 
     expect shown(sheet) == entered and admin().get("/remakes/1").body == job.body
-    expect admin().post("/remakes/1/cancel", "").status() == 200
+    expect shop.cancel(1).status() == 200
     expect correct(sheet, `{"finish": "oak"}`).status() == 200
     expect refusal(shop.remake(panel)) == "409 no_offcut"
   })

@@ -1,9 +1,8 @@
 import keys { KeyChecks }
 import sql
 import server/scenarios
-import server/test_db
-import ./main { with_server }
-import ./shop { new_bad_panel, new_offcut, new_sheet, saw }
+import ./main { with_server, with_server_after }
+import ./shop { new_bad_panel, new_offcut, new_sheet, remake_a_panel, saw }
 
 with scenarios
 with Keys, KeyChecks = shop.test_keys()
@@ -11,16 +10,16 @@ with Keys, KeyChecks = shop.test_keys()
 // Sends a statement as another program might, and expects this rule to be what refuses it. A
 // route that broke a rule has to get a 500, or the request search wouldn't notice.
 fn expect_refused(rule: Str, statement: Sql, status: Int = 500) {
-  with db.Pool = db.new_pool(), db.Db = test_db.of_scene() {
-    db.transaction(tx => tx.execute(db.unchecked(statement))) catch e {
-      expect "{e.detail()}".contains(rule)
-      expect e.status == status
-      return
-    }
+  shop.execute(statement) catch e {
+    expect "{e.detail()}".contains(rule)
+    expect e.status == status
+    return
   }
 
   panic("the database allowed it")
 }
+
+fn expect_allowed(statement: Sql) { shop.execute(statement) }
 
 test "the database refuses a family tree that no saw could make" {
   with_server(() => {
@@ -236,7 +235,7 @@ test "the database refuses to give a panel another piece, except by finishing it
     )
     expect_refused("only_open_remake_changes", "update remake set panel_id = 2, old_piece_id = 4")
 
-    _ = shop.admin().post("/remakes/1/cancel", "")
+    _ = shop.cancel(1)
     expect_refused(
       "only_open_remake_changes",
       """
@@ -282,12 +281,6 @@ test "the database refuses to fit a condemned piece, or to take out a sound one 
         """,
     )
   })
-}
-
-fn expect_allowed(statement: Sql) {
-  with db.Pool = db.new_pool(), db.Db = test_db.of_scene() {
-    db.transaction(tx => tx.execute(db.unchecked(statement)))
-  }
 }
 
 // Reserves piece 2 to replace piece 3, with a place of 600 by 400 at (50, 50).
@@ -376,7 +369,7 @@ test "the database refuses to change the wood of either sheet so that an open re
     expect_refused(rule, "update sheet set grain = 'along_width' where id = 2")
 
     expect_allowed("update sheet set finish = 'oak', thickness = 12, grain = 'along_width'")
-    expect shop.admin().post("/remakes/1/cancel", "").status() == 200
+    expect shop.cancel(1).status() == 200
     expect_allowed("update sheet set finish = 'maple' where id = 1")
   })
 }
@@ -389,13 +382,6 @@ test "the database refuses to turn the grain under a place, though its piece is 
     expect_refused("suits_its_panel", "update sheet set grain = 'along_width' where id = 1")
     expect_refused("suits_its_panel", "update sheet set grain = 'along_width' where id = 2")
   })
-}
-
-// Panel 1 began as piece 1, on sheet 1, and now has piece 3, on sheet 2.
-fn remake_a_panel() {
-  _ = new_bad_panel("Galaga")
-  _ = new_offcut("fitted", 600, 400)
-  expect shop.finish(shop.remake(1).int_at("id")).status() == 200
 }
 
 // Reserves piece 5 to replace piece 3.
@@ -467,16 +453,14 @@ const old_shop: Sql = """
   """
 
 test "a shop that was recorded before the later rules can take them on, and finish its remake" {
-  first_release = Migrations.steps[..19]  // up to reserved_piece_is_sound
-  test_db.run(main.main, first_release, inserts: [old_shop], () => {
-    expect shop.admin().post("/remakes/2/finish", "").text_at("status") == "done"
+  with_server_after(:first, [old_shop], () => {
+    expect shop.finish(2).text_at("status") == "done"
     expect_refused("discarded_piece_stays_so", "update piece set status = 'shelved' where id = 3")
   })
 }
 
 test "a remake that was open before there were plans keeps its rules" {
-  first_release = Migrations.steps[..19]
-  test_db.run(main.main, first_release, inserts: [old_shop], () => {
+  with_server_after(:first, [old_shop], () => {
     job = shop.admin().get("/remakes/2")
     expect job.text_at("status") == "open"
     expect job.json_at("place") == "null" and job.json_at("cuts") == "null"
@@ -492,8 +476,7 @@ test "an upgrade ends a stored token of the admin's and no other, and none can b
     with admin as (update account set token_hash = sha256('admin-stored') where id = 1)
     insert into account values (2, 'ann', 'manager', sha256('ann-stored'))
     """
-  before = Migrations.steps[..37]  // up to sound_in_and_condemned_out
-  test_db.run(main.main, before, inserts: [old_tokens], () => {
+  with_server_after(:with_stored_admin_token, [old_tokens], () => {
     expect shop.with_token("admin", "admin-stored").get("/sheets").status() == 401
     expect shop.with_token("ann", "ann-stored").get("/sheets").status() == 200
     expect shop.admin().get("/sheets").status() == 200

@@ -1,5 +1,6 @@
 // These tests run the real server beside an empty database, on a simulated network and clock.
 import codec
+import sql
 import server/access_test { Customer }
 import server/db { Schema }
 import server/request_search
@@ -12,6 +13,18 @@ with scenarios
 with Keys, KeyChecks = shop.test_keys()
 
 pub fn with_server(scene: fn()) { test_db.run(main, database.Migrations.steps, scene) }
+
+// Earlier releases, and how many of the migrations each had.
+pub table Release         | steps: Int {
+  first                   | 19  // up to reserved_piece_is_sound
+  with_stored_admin_token | 37  // up to sound_in_and_condemned_out
+  going_by_fitted_piece   | 46  // up to dropping sheet_keeps_its_wood
+}
+
+// Starts the server on a database in which an earlier release had saved these rows.
+pub fn with_server_after(release: Release, inserts: [Sql], scene: fn()) {
+  test_db.run(main, database.Migrations.steps[..release.steps], inserts: inserts, scene)
+}
 
 test "only a manager hands out tokens, and a new token ends the last one" {
   with_server(() => {
@@ -169,10 +182,10 @@ fn set_up_workers(name: Str) -> Customer {
     if job.ends_with("unsawn") { continue }
 
     piece_id = shop.saw_for(id, "length", "600", "3", "97").int_at("piece.id")
-    if job == "finished" { _ = admin().post("/remakes/{id}/finish", "") }
+    if job == "finished" { _ = shop.finish(id) }
     if job == "ruined" { _ = shop.cancel_with_cut(id, "width", "200", "3", "197") }
     if job == "canceled" {
-      _ = admin().post("/remakes/{id}/cancel", "")
+      _ = shop.cancel(id)
       _ = admin().post("/pieces/{piece_id}/discard", "")
     }
   }

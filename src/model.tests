@@ -484,7 +484,7 @@ fn Model.side_kept(edit self, edit job: Job, sides: [Board]) -> Int? {
 }
 
 fn Model.finish(edit self, job: Job) {
-  reply = admin().post("/remakes/{job.id}/finish", "")
+  reply = shop.finish(job.id)
   if not @can_finish(job) { return @expect_refusal(reply, "409 wrong_wood") }
   if @board(job.piece).cells.size > @wanted(job.panel).cells.size {
     return @expect_refusal(reply, "409 not_cut_to_size")
@@ -508,7 +508,7 @@ fn Model.finish(edit self, job: Job) {
 }
 
 fn Model.cancel(edit self, job: Job) {
-  expect admin().post("/remakes/{job.id}/cancel", "").status() == 200
+  expect shop.cancel(job.id).status() == 200
   @close(job.id, "canceled")
 }
 
@@ -527,8 +527,8 @@ fn Model.work_too_late(edit self) {
   if @closed_jobs.is_empty() { return }
   id = @closed_jobs.keys()[@rng.below(@closed_jobs.size)]
   reply = match @rng.below(4) {
-    0 => admin().post("/remakes/{id}/finish", "")
-    1 => admin().post("/remakes/{id}/cancel", "")
+    0 => shop.finish(id)
+    1 => shop.cancel(id)
     2 => shop.cancel_with_cut(id, "length", @mm(1), @mm(1), @mm(1))
     else => shop.saw_for(id, "length", @mm(1), @mm(1), @mm(1))
   }

@@ -3,8 +3,8 @@ import keys { KeyChecks }
 import server/scenarios { Reply }
 import ./main { with_server }
 import ./shop {
-  admin, cuts, mark, new_bad_panel, new_offcut, new_sheet, place, refusal, saw, saw_as_planned,
-  saw_for, status_of,
+  admin, cancel, cuts, finish, mark, new_bad_panel, new_offcut, new_sheet, place, refusal, saw,
+  saw_as_planned, saw_for, status_of,
 }
 
 with scenarios
@@ -18,7 +18,6 @@ fn new_knotty_offcut() -> Int {
 }
 
 fn show(job: Reply) -> Reply { admin().get("/remakes/{job.int_at("id")}") }
-fn finish(job: Reply) -> Reply { admin().post("/remakes/{job.int_at("id")}/finish", "") }
 
 fn has_no_plan(job: Reply) -> Bool {
   job.json_at("place") == "null" and job.json_at("cuts") == "null"
@@ -38,14 +37,14 @@ test "a plan works around a knot, and its cuts end with a sound panel at the pla
     var leftovers = List<Text>()
     for done in 0..3 {
       expect place(job, "place") == "600x400 at 150,0" and cuts(job) == planned[done..]
-      expect refusal(finish(job)) == "409 not_cut_to_size"
+      expect refusal(finish(job.int_at("id"))) == "409 not_cut_to_size"
       job = saw_as_planned(job)
       expect job.text_at("leftover.status") == "shelved"
       leftovers.push("{place(job, "leftover.rect")} {job.json_at("leftover.is_condemned")}")
     }
 
     expect leftovers == ["1500x97 at 0,403 false", "147x400 at 0,0 true", "747x400 at 753,0 false"]
-    expect cuts(job).is_empty() and finish(job).text_at("status") == "done"
+    expect cuts(job).is_empty() and finish(job.int_at("id")).text_at("status") == "done"
     fitted = admin().get("/pieces/{admin().get("/panels/{panel}").int_at("piece_id")}")
     expect place(fitted) == "600x400 at 150,0" and fitted.json_at("is_condemned") == "false"
   })
@@ -75,7 +74,8 @@ test "a place is in its sheet's coordinates, and wood that's thinner than the bl
     expect place(job, "place") == "600x400 at 1000,202"
     expect cuts(job) == ["width 0/2/498", "width 400/3/95", "length 600/2/0"]
     for _ in 0..3 { job = saw_as_planned(job) }
-    expect place(job, "piece.rect") == "600x400 at 1000,202" and finish(job).status() == 200
+    expect place(job, "piece.rect") == "600x400 at 1000,202"
+      and finish(job.int_at("id")).status() == 200
   })
 }
 
@@ -99,12 +99,12 @@ test "a sheet of the panel's size is fitted with no cuts, and a closed remake sh
     _ = new_sheet("A", "600", "400")
     panel = new_bad_panel("Galaga")
     canceled = shop.plan(panel, open_sheet: true)
-    expect admin().post("/remakes/{canceled.int_at("id")}/cancel", "").status() == 200
+    expect cancel(canceled.int_at("id")).status() == 200
     expect has_no_plan(show(canceled))
 
     job = shop.plan(panel, open_sheet: true)
     expect job.json_at("cuts") == "[]"
-    expect finish(job).text_at("status") == "done"
+    expect finish(job.int_at("id")).text_at("status") == "done"
     expect has_no_plan(show(job))
   })
 }
@@ -241,7 +241,7 @@ test "the sound part of a panel that's been taken out can be planned on" {
     (job, panel) = (shop.remake(1), new_bad_panel("Galaga"))
     expect refusal(shop.plan(panel)) == "409 no_offcut"
 
-    _ = finish(job)
+    _ = finish(job.int_at("id"))
     planned = shop.plan(panel)
     expect planned.int_at("piece.id") == large and place(planned, "place") == "600x400 at 10,0"
   })
@@ -253,7 +253,7 @@ test "a whole sheet that's been taken out as a panel is planned on only with ope
     _ = shop.new_panel(shop.new_cabinet("Tron"), "side", whole)
     _ = mark(1, "0", "0")
     _ = new_offcut("B", 900, 400)
-    expect finish(shop.remake(1)).status() == 200 and status_of(whole) == "shelved"
+    expect finish(shop.remake(1).int_at("id")).status() == 200 and status_of(whole) == "shelved"
 
     panel = new_bad_panel("Galaga")
     expect refusal(shop.plan(panel)) == "409 no_offcut"

@@ -52,8 +52,8 @@ fn Act.send(self) -> Text {
     :plan => shop.plan(2)
     :plan_first_panel => shop.plan(1)
     :saw_for_remake => shop.saw_for(1, "length", "97", "3", "600")
-    :finish => admin().post("/remakes/1/finish", "")
-    :cancel => admin().post("/remakes/1/cancel", "")
+    :finish => shop.finish(1)
+    :cancel => shop.cancel(1)
     :cancel_with_cut => shop.cancel_with_cut(1, "length", "97", "3", "600")
     :correct_offcut => shop.correct(1, `{"finish": "oak"}`)
     :correct_panel => shop.correct(3, `{"grain": "along_width"}`)  // the second panel's sheet

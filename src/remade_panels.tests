@@ -2,9 +2,7 @@
 import keys { KeyChecks }
 import server/scenarios
 import ./main { with_server }
-import ./shop {
-  admin, correct, cut_to, cuts, finish, new_bad_panel, new_offcut, place, refusal, saw_for,
-}
+import ./shop { admin, correct, cut_to, cuts, finish, new_offcut, place, refusal, saw_for }
 
 with scenarios
 with Keys, KeyChecks = shop.test_keys()
@@ -17,9 +15,7 @@ const fitted_piece = 3
 // A birch panel of 600 by 400 has been remade once, and its first piece thrown away.
 fn with_remade_panel(scene: fn()) {
   with_server(() => {
-    _ = new_bad_panel("Galaga")
-    _ = new_offcut("F", 600, 400)
-    expect finish(shop.remake(panel).int_at("id")).int_at("new_piece_id") == fitted_piece
+    shop.remake_a_panel()
     expect admin().post("/pieces/1/discard", "").status() == 204
     scene()
   })

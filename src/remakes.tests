@@ -4,8 +4,8 @@ import tasks
 import server/scenarios
 import ./main { with_server }
 import ./shop {
-  admin, cancel_with_cut, mark, new_bad_panel, new_cabinet, new_offcut, new_panel, new_sheet, place,
-  refusal, saw, saw_for, status_of,
+  admin, cancel, cancel_with_cut, finish, mark, new_bad_panel, new_cabinet, new_offcut, new_panel,
+  new_sheet, place, refusal, saw, saw_for, status_of,
 }
 
 with scenarios
@@ -40,7 +40,7 @@ test "of two offcuts with one area, the older is reserved, even if it's been put
     for _ in 0..2 {
       job = shop.remake(panel)
       expect job.int_at("piece.id") == older
-      expect admin().post("/remakes/{job.int_at("id")}/cancel", "").status() == 200
+      expect cancel(job.int_at("id")).status() == 200
     }
   })
 }
@@ -65,9 +65,9 @@ test "nobody else can use a reserved offcut until its remake is canceled" {
     expect refusal(saw(offcut, "width", "100", "3", "397")) == "409 reserved"
     expect refusal(new_panel(1, "back", offcut)) == "409 reserved"
 
-    expect admin().post("/remakes/{id}/cancel", "").text_at("status") == "canceled"
+    expect cancel(id).text_at("status") == "canceled"
     expect shop.remake(new_bad_panel("Joust")).int_at("piece.id") == offcut
-    expect refusal(admin().post("/remakes/{id}/cancel", "")) == "409 remake_closed"
+    expect refusal(cancel(id)) == "409 remake_closed"
     expect status_of(offcut) == "reserved"
     expect admin().get("/remakes?status=open").int_at("items.size") == 1
   })
@@ -140,13 +140,13 @@ test "an offcut is sawn down and fitted, and the panel then traces back to its n
     expect place(halved, "piece.rect") == "401x600 at 0,900"
     expect halved.text_at("piece.status") == "reserved"
     expect status_of(halved.int_at("leftover.id")) == "shelved"
-    expect refusal(admin().post("/remakes/{id}/finish", "")) == "409 not_cut_to_size"
+    expect refusal(finish(id)) == "409 not_cut_to_size"
 
     new_piece = saw_for(id, "length", "400", "1", "0").int_at("piece.id")
-    expect admin().post("/remakes/{id}/finish", "").text_at("status") == "done"
+    expect finish(id).text_at("status") == "done"
     expect admin().get("/panels/{panel}").int_at("piece_id") == new_piece
     expect admin().get("/pieces/{new_piece}/ancestry").text_at("sheet.label") == "spare"
-    expect refusal(admin().post("/remakes/{id}/finish", "")) == "409 remake_closed"
+    expect refusal(finish(id)) == "409 remake_closed"
     expect refusal(saw_for(id, "length", "100", "3", "297")) == "409 remake_closed"
 
     // The old defect now affects only the old piece, and a new one finds the panel again.
@@ -166,7 +166,7 @@ test "a cut that would ruin a reserved offcut is refused until the remake is can
     expect refusal(saw_for(id, "width", "399", "3", "98")) == "409 too_small"
     expect admin().get("/pieces").body == before
 
-    _ = admin().post("/remakes/{id}/cancel", "")
+    _ = cancel(id)
     expect saw(offcut, "width", "399", "3", "98").status() == 201
   })
 }
@@ -220,7 +220,7 @@ test "a cancel's reply is just the remake, and has both sides as well if it came
     _ = new_offcut("A", 700, 500)
     panel = new_bad_panel("Galaga")
     _ = shop.remake(panel)
-    plain = shop.cancel(1).body
+    plain = cancel(1).body
     expect plain == admin().get("/remakes").json_at("items.0")
 
     _ = shop.remake(panel)

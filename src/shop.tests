@@ -49,21 +49,22 @@ pub fn correct(sheet_id: Int, body: Str) -> Reply {
   admin().post("/sheets/{sheet_id}/correct", body)
 }
 
+// Sends a statement to the database in a transaction of its own, as another program might.
+pub fn execute(statement: Sql) {
+  with db.Pool = db.new_pool(), db.Db = test_db.of_scene() {
+    db.transaction(tx => tx.execute(db.unchecked(statement)))
+  }
+}
+
 // Changes a sheet in the database, unseen by the check of its open remakes. That's what becomes of
 // a change in psql that overlaps their start, as in test/by_hand.py.
 pub fn change_by_hand(sheet_id: Int, finish: Str, thickness: Str, grain: Str) {
-  statements: List<Sql> = [
-    "alter table sheet disable trigger wood_suits_open_remakes",
-    """
-      update sheet set finish = {finish}, thickness = {thickness}::text::numeric, grain = {grain}
-      where id = {sheet_id}
-      """,
-    "alter table sheet enable trigger wood_suits_open_remakes",
-  ]
-
-  with db.Pool = db.new_pool(), db.Db = test_db.of_scene() {
-    for statement in statements { db.transaction(tx => tx.execute(db.unchecked(statement))) }
-  }
+  execute("alter table sheet disable trigger wood_suits_open_remakes")
+  execute("""
+    update sheet set finish = {finish}, thickness = {thickness}::text::numeric, grain = {grain}
+    where id = {sheet_id}
+    """)
+  execute("alter table sheet enable trigger wood_suits_open_remakes")
 }
 
 // The rectangle at `path` in a reply, as in "600x400 at 0,403.175".
@@ -180,6 +181,14 @@ pub fn cuts(job: Reply) -> List<Text> {
 // Records a planned remake's next cut, just as it was given.
 pub fn saw_as_planned(job: Reply) -> Reply {
   admin().post("/remakes/{job.int_at("id")}/cut", job.json_at("cuts.0"))
+}
+
+// Panel 1 began as piece 1, on sheet 1, and has been remade from piece 3, on sheet 2.
+pub fn remake_a_panel() {
+  panel = new_bad_panel("Galaga")
+  _ = new_offcut("fitted", 600, 400)
+  done = finish(remake(panel).int_at("id"))
+  expect done.status() == 200 and done.int_at("new_piece_id") == 3
 }
 
 // Cuts sheet 1 into pieces 2 and 3. Remake 1 is planned, and reserves the first, and remake 2 is

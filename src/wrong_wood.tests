@@ -2,9 +2,7 @@
 import keys { KeyChecks }
 import sql
 import server/scenarios
-import server/test_db
-import ./database { Migrations }
-import ./main { with_server }
+import ./main { with_server, with_server_after }
 import ./shop { admin, cancel, finish, new_offcut, refusal, status_of }
 
 with scenarios
@@ -70,8 +68,7 @@ const oak_for_birch: [Sql] = [
 ]
 
 test "a remake that an earlier release gave oak for birch can be canceled, and not finished" {
-  before = Migrations.steps[..46]  // up to dropping sheet_keeps_its_wood
-  test_db.run(main.main, before, inserts: oak_for_birch, () => {
+  with_server_after(:going_by_fitted_piece, oak_for_birch, () => {
     expect refusal(finish(2)) == "409 wrong_wood"
     expect cancel(2).status() == 200 and status_of(5) == "shelved"
 

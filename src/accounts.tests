@@ -1,11 +1,44 @@
+import codec
 import keys { KeyChecks }
 import tasks
-import server/scenarios { Call, Reply, TestClient, fill_in_path, served_routes, wait }
+import server/scenarios { Call, Reply, TestClient, anonymous, fill_in_path, served_routes, wait }
+import server/test_db
 import ./main { with_server }
 import ./shop { admin, hire, new_sheet }
 
 with scenarios
 with Keys, KeyChecks = shop.test_keys()
+
+test "only a manager hands out tokens, and a new token ends the last one" {
+  with_server(() => {
+    ann = hire("ann", "inspector")
+    expect anonymous().post("/sheets", "\{}").status() == 401
+    expect ann.post("/accounts/2/token", "").status() == 403
+    expect admin().post("/accounts/2/token", "").status() == 201
+    expect ann.post("/sheets", "\{}").status() == 401
+  })
+}
+
+test "a token is shown once and never saved, even if its request has an idempotency key" {
+  with_server(() => {
+    _ = hire("ann", "inspector")
+    manager = admin().with_header("idempotency-key", "k")
+    tokens = List.filled_by(2, _ => manager.post("/accounts/2/token", "").text_at("token"))
+    expect tokens[0] != tokens[1]
+
+    // Every table, including the library's, with bytes shown as hex.
+    saved = test_db.rows("""
+      select query_to_xml(format('select t::text from %I t', tablename), false, false, '')
+      from pg_tables where schemaname = 'public'
+      """)
+      .map(table => table[0] else panic("even an empty table has its tags"))
+      .join("")
+    expect saved.contains("ann,inspector")
+    for token in tokens {
+      expect not saved.contains(token) and not saved.contains(codec.hex(token))
+    }
+  })
+}
 
 // Sends a request whose headers arrive before a manager replaces the account's token, and whose
 // body ends after that.

@@ -1,13 +1,12 @@
 // These tests run the real server beside an empty database, on a simulated network and clock.
-import codec
 import sql
 import server/access_test { Customer }
 import server/db { Schema }
 import server/request_search
-import server/scenarios { anonymous }
+import server/scenarios
 import server/test_db
 import ./model { Model }
-import ./shop { new_sheet, admin, hire, refusal }
+import ./shop { admin, hire, new_sheet }
 
 with scenarios
 with Keys, KeyChecks = shop.test_keys()
@@ -26,51 +25,30 @@ pub fn with_server_after(release: Release, inserts: [Sql], scene: fn()) {
   test_db.run(main, database.Migrations.steps[..release.steps], inserts: inserts, scene)
 }
 
-test "only a manager hands out tokens, and a new token ends the last one" {
-  with_server(() => {
-    ann = hire("ann", "inspector")
-    expect anonymous().post("/sheets", "\{}").status() == 401
-    expect ann.post("/accounts/2/token", "").status() == 403
-    expect admin().post("/accounts/2/token", "").status() == 201
-    expect ann.post("/sheets", "\{}").status() == 401
-  })
+// Works a new shop at random beside the model, and returns what the run reached.
+fn run_model(
+  seed: Int,
+  has_plans: Bool,
+  has_corrections: Bool = false,
+  has_hand_changes: Bool = false,
+) -> Set<Text> {
+  var model = Model(seed, has_plans)
+  with_server(() => model.run(400, has_corrections, has_hand_changes))
+  model.outcomes
 }
 
-test "a token is shown once and never saved, even if its request has an idempotency key" {
-  with_server(() => {
-    _ = hire("ann", "inspector")
-    manager = admin().with_header("idempotency-key", "k")
-    tokens = List.filled_by(2, _ => manager.post("/accounts/2/token", "").text_at("token"))
-    expect tokens[0] != tokens[1]
-
-    // Every table, including the library's, with bytes shown as hex.
-    saved = test_db.rows("""
-      select query_to_xml(format('select t::text from %I t', tablename), false, false, '')
-      from pg_tables where schemaname = 'public'
-      """)
-      .map(table => table[0] else panic("even an empty table has its tags"))
-      .join("")
-    expect saved.contains("ann,inspector")
-    for token in tokens {
-      expect not saved.contains(token) and not saved.contains(codec.hex(token))
-    }
-  })
+// Makes a run for each seed from 1 to `seeds`, and expects some run to reach each outcome.
+fn expect_to_reach(outcomes: [Str], seeds: Int, run: fn(Int) -> Set<Text>) {
+  var reached = Set<Text>()
+  for seed in 1..=seeds { reached.add_all(run(seed)) }
+  for outcome in outcomes { expect reached.has(outcome) }
 }
 
 test "the server agrees with a plain model of the shop" {
   set_time_limit(5m)
-  var reached = Set<Text>()
-  for seed in 1..=8 {
-    var model = Model(seed, has_plans: false)
-    with_server(() => model.run(400))
 
-    // A run that reached none of these would show little.
-    for outcome in ["done", "409 no_offcut", "409 condemned"] { expect model.outcomes.has(outcome) }
-    reached.add_all(model.outcomes)
-  }
-
-  // These are rarer, so it's enough that some run reaches each.
-  for outcome in [
+  // These are rare, so it's enough that some run reaches each.
+  outcomes = [
     "canceled",
     "spoiled",
     "a tie",
@@ -86,21 +64,20 @@ test "the server agrees with a plain model of the shop" {
     "409 discarded",
     "409 reserved",
     "409 fitted",
-  ] {
-    expect reached.has(outcome)
-  }
+  ]
+
+  expect_to_reach(outcomes, seeds: 8, seed => {
+    reached = run_model(seed, has_plans: false)
+
+    // A run that reached none of these would show little.
+    for outcome in ["done", "409 no_offcut", "409 condemned"] { expect reached.has(outcome) }
+    reached
+  })
 }
 
 test "the server agrees with the model when planned and unplanned remakes share a shelf" {
   set_time_limit(5m)
-  var reached = Set<Text>()
-  for seed in 1..=12 {
-    var model = Model(seed, has_plans: true)
-    with_server(() => model.run(400))
-    reached.add_all(model.outcomes)
-  }
-
-  for outcome in [
+  outcomes = [
     "planned on a sound offcut",
     "planned on a condemned offcut",
     "planned on a whole sheet",
@@ -113,21 +90,14 @@ test "the server agrees with the model when planned and unplanned remakes share 
     "done to a plan",
     "409 no_offcut",
     "409 already_remaking",
-  ] {
-    expect reached.has(outcome)
-  }
+  ]
+
+  expect_to_reach(outcomes, seeds: 12, seed => run_model(seed, has_plans: true))
 }
 
 test "the server agrees with the model when sheets are corrected as the work goes on" {
   set_time_limit(5m)
-  var reached = Set<Text>()
-  for seed in 1..=12 {
-    var model = Model(seed, has_plans: seed <= 8)
-    with_server(() => model.run(400, has_corrections: true))
-    reached.add_all(model.outcomes)
-  }
-
-  for outcome in [
+  outcomes = [
     "new wood under a remake",
     "only cut_to in the way",
     "replaced sound wrong wood",
@@ -137,28 +107,29 @@ test "the server agrees with the model when sheets are corrected as the work goe
     "canceled",
     "spoiled",
     "done to a plan",
-  ] {
-    expect reached.has(outcome)
-  }
+  ]
+
+  expect_to_reach(
+    outcomes,
+    seeds: 12,
+    seed => run_model(seed, has_plans: seed <= 8, has_corrections: true),
+  )
 }
 
 test "the server agrees with the model when open remakes are given the wrong wood behind its back" {
   set_time_limit(5m)
-  var reached = Set<Text>()
-  for seed in 1..=6 {
-    var model = Model(seed, has_plans: true)
-    with_server(() => model.run(400, has_corrections: true, has_hand_changes: true))
-    reached.add_all(model.outcomes)
-  }
-
-  for outcome in [
+  outcomes = [
     "409 wrong_wood",
     "sawn despite 409 wrong_wood",
     "canceled with the wrong wood",
     "spoiled with the wrong wood",
-  ] {
-    expect reached.has(outcome)
-  }
+  ]
+
+  expect_to_reach(
+    outcomes,
+    seeds: 6,
+    seed => run_model(seed, has_plans: true, has_corrections: true, has_hand_changes: true),
+  )
 }
 
 // Leaves each route something to work on. The search can't guess sizes that add up, and can only

@@ -215,7 +215,7 @@ test "a plan is refused if there's no room, or no proper kerf" {
   })
 }
 
-test "any account may plan, but only for a condemned panel that has no remake of either kind" {
+test "any account may plan, but only for a panel that needs a remake and has none of either kind" {
   with_server(() => {
     sound = shop.new_panel(shop.new_cabinet("Tron"), "side", new_offcut("A", 100, 100)).int_at("id")
     for label in ["B", "C", "D"] { _ = new_offcut(label, 700, 500) }

@@ -159,19 +159,19 @@ test "two acts at once end as if one had come first" {
   race([one, other], is_planned: false)
 }
 
-test "so do two that ask for a planned remake, or work on one" {
+test "two acts that ask for a planned remake, or work on one, end as if one had come first" {
   set_time_limit(2m)
   (one, other) = each(planned_rivals)
   race([one, other], is_planned: true)
 }
 
-test "so do a correction and a remake of that wood, or two that want one label" {
+test "a correction and a remake, or two that want one label, end as if one had come first" {
   set_time_limit(2m)
   (one, other) = each(correction_rivals)
   race([one, other], is_planned: false)
 }
 
-test "so do a cancel that comes with a cut, and another act on that piece" {
+test "a cancel with a cut, and another act on that piece, end as if one had come first" {
   set_time_limit(2m)
   race([:cancel_with_cut, each(canceled_cut_rivals)], is_planned: false)
 }

@@ -45,7 +45,7 @@ test "of two offcuts with one area, the older is reserved, even if it's been put
   })
 }
 
-test "only a condemned panel is remade, and only once at a time" {
+test "a sound panel of the right wood isn't remade, and a condemned one has one remake at a time" {
   with_server(() => {
     sound = new_panel(new_cabinet("Joust"), "side", new_offcut("A", 100, 100)).int_at("id")
     for label in ["B", "C"] { _ = new_offcut(label, 700, 500) }

@@ -1,7 +1,7 @@
 import keys { KeyChecks }
 import server/scenarios
 import ./main { with_server }
-import ./shop { admin, new_sheet, place, saw }
+import ./shop { admin, new_sheet, rect, saw }
 
 with scenarios
 with Keys, KeyChecks = shop.test_keys()
@@ -19,10 +19,10 @@ test "an ancestry has the cuts that made a piece, in order, and no others" {
     line = admin().get("/pieces/{block}/ancestry")
     expect line.text_at("sheet.label") == "A" and line.int_at("ancestors.size") == 2
     expect line.int_at("ancestors.0.id") == whole and line.int_at("ancestors.0.cut_by") == 1
-    expect place(line, "ancestors.1.rect") == "2440x817 at 0,403"
+    expect rect(line, "ancestors.1.rect") == "2440x817 at 0,403"
     expect line.json_at("ancestors.1.cut")
       == `{"dimension":"length","first":600.000,"kerf":3.000,"second":1837.000}`
-    expect place(line, "piece.rect") == "1837x817 at 603,403"
+    expect rect(line, "piece.rect") == "1837x817 at 603,403"
     expect admin().get("/pieces/99/ancestry").status() == 404
   })
 }

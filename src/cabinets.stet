@@ -20,7 +20,7 @@ pub fn add_routes(edit router: http.Router<Bearer>) {
 
 pub data Cabinet is Json, Row { id: Id<Cabinets>, name: Text }
 
-// A panel is a place in a cabinet, such as "left side". A remake gives it another piece.
+// A panel is a part of a cabinet, such as "left side". A remake gives it another piece.
 pub data Panel is Json, Row {
   id: Id<Panels>,
   cabinet_id: Id<Cabinets>,

@@ -3,8 +3,7 @@ import keys { KeyChecks }
 import server/scenarios
 import ./main { with_server }
 import ./shop {
-  admin, correct, cuts, finish, new_bad_panel, new_offcut, new_sheet, place, refusal, saw,
-  status_of,
+  admin, correct, cuts, finish, new_bad_panel, new_offcut, new_sheet, rect, refusal, saw, status_of,
 }
 
 with scenarios
@@ -74,7 +73,7 @@ test "a plan goes by the corrected grain" {
 
     _ = correct(1, `{"grain": "along_width"}`)
     job = shop.plan(panel)
-    expect job.status() == 201 and place(job, "place") == "400x600 at 0,0"
+    expect job.status() == 201 and rect(job, "place") == "400x600 at 0,0"
     expect cuts(job) == ["width 600/3/97", "length 400/3/47"]
   })
 }

@@ -2,25 +2,25 @@ import keys { KeyChecks }
 import tasks
 import server/scenarios
 import ./main { with_server }
-import ./shop { admin, new_sheet, place, refusal, saw, status_of }
+import ./shop { admin, new_sheet, rect, refusal, saw, status_of }
 
 with scenarios
 with Keys, KeyChecks = shop.test_keys()
 
-test "a piece's place follows from every cut above it" {
+test "a piece's rectangle follows from every cut above it" {
   with_server(() => {
     whole = new_sheet("A").int_at("piece_id")
     strips = saw(whole, "width", "400", "3.175", "816.825")
-    expect place(strips, "first.rect") == "2440x400 at 0,0"
+    expect rect(strips, "first.rect") == "2440x400 at 0,0"
     expect status_of(whole) == "cut_up"
 
     blocks = saw(strips.int_at("second.id"), "length", "600", "3", "1837")
-    expect place(blocks, "second.rect") == "1837x816.825 at 603,403.175"
+    expect rect(blocks, "second.rect") == "1837x816.825 at 603,403.175"
     expect blocks.int_at("second.parent_id") == strips.int_at("second.id")
 
     trimmed = saw(blocks.int_at("second.id"), "width", "0", "0.825", "816")
     expect trimmed.json_at("first") == "null"
-    expect place(trimmed, "second.rect") == "1837x816 at 603,404"
+    expect rect(trimmed, "second.rect") == "1837x816 at 603,404"
   })
 }
 

@@ -1,5 +1,6 @@
-// Sizes and places on a sheet. Everything is measured from the sheet's marked corner, with x along
-// its length and y along its width. A piece keeps those directions, whichever side is now longer.
+// Sizes and rectangles on a sheet. Everything is measured from the sheet's marked corner, with x
+// along its length and y along its width. A piece keeps those directions, whichever side is now
+// longer.
 import json { Json }
 import sql { Row }
 

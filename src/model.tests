@@ -8,7 +8,7 @@ import ./shop { admin }
 data Cell { sheet: Int, x: Int, y: Int }
 data Plan { kerf: Int, place: List<Cell> }
 data Job { id: Int, panel: Int, piece: Int, cut_to: Text, plan: Plan? = none }
-data Panel { cabinet: Int, piece: Int, first: Board }  // `first` outlasts its piece.
+data Panel { cabinet: Int, piece: Int, first_piece: Board }  // That's kept even once it's cut up.
 data Defect { id: Int, cells: List<Cell>, spoiled_jobs: List<Int> }
 
 // A blade takes out `kerf` lines of cells, after the `first` lines and before the `second`.
@@ -57,7 +57,7 @@ fn lines_of(cells: [Cell], is_x: Bool) -> List<Int> {
 }
 
 fn Board.lines(self, is_x: Bool) -> List<Int> { lines_of(@cells, is_x) }
-fn Model.place(self, id: Int) -> Text { @outline(@board(id).cells) }
+fn Model.rect(self, id: Int) -> Text { @outline(@board(id).cells) }
 
 fn Model.outline(self, cells: [Cell]) -> Text {
   (xs, ys) = (lines_of(cells, true), lines_of(cells, false))
@@ -66,11 +66,12 @@ fn Model.outline(self, cells: [Cell]) -> Text {
 
 fn Board.has_any(self, cells: [Cell]) -> Bool { @cells.any(cell => cells.has(cell)) }
 
-fn Board.covers(self, panel: Board) -> Bool {
-  @finish == panel.finish
-    and @thickness == panel.thickness
-    and @lines(@has_grain_along_x).size >= panel.lines(panel.has_grain_along_x).size
-    and @lines(not @has_grain_along_x).size >= panel.lines(not panel.has_grain_along_x).size
+fn Board.covers(self, first_piece: Board) -> Bool {
+  @finish == first_piece.finish
+    and @thickness == first_piece.thickness
+    and @lines(@has_grain_along_x).size >= first_piece.lines(first_piece.has_grain_along_x).size
+    and @lines(not @has_grain_along_x).size
+      >= first_piece.lines(not first_piece.has_grain_along_x).size
 }
 
 fn Board.is_like(self, other: Board) -> Bool { @covers(other) and other.covers(self) }
@@ -85,7 +86,7 @@ fn Board.wood(self) -> Text { "{@finish} {@thickness} {@grain()}" }
 fn Model.board(self, id: Int) -> Board { @boards.get(id) else panic("it hasn't been cut up") }
 fn Model.panel(self, id: Int) -> Panel { @panels.get(id) else panic("panels stay") }
 fn Model.piece_of(self, panel: Int) -> Int { @panel(panel).piece }
-fn Model.wanted(self, panel: Int) -> Board { @panel(panel).first }
+fn Model.first_piece(self, panel: Int) -> Board { @panel(panel).first_piece }
 
 fn Model.is_flawed(self, board: Board) -> Bool {
   @defects.any(defect => board.has_any(defect.cells))
@@ -100,7 +101,7 @@ fn Model.status(self, id: Int) -> Str {
 }
 
 fn Model.is_misfitted(self, panel: Int) -> Bool {
-  not @board(@piece_of(panel)).is_like(@wanted(panel))
+  not @board(@piece_of(panel)).is_like(@first_piece(panel))
 }
 
 fn Model.any_piece(edit self) -> Int { @boards.keys()[@rng.below(@boards.size)] }
@@ -141,7 +142,7 @@ fn Model.sides(self, id: Int, stroke: Stroke) -> List<Board> {
   [lines.first_items(stroke.first), lines.last_items(stroke.second)].map(kept => Board {
     ..copy board,
     cells: board.cells.filter(cell => kept.has(if stroke.is_x { cell.x } else { cell.y })),
-    history: board.history + ["{id}: {@place(id)}, {stroke.dimension()} {sizes}"],
+    history: board.history + ["{id}: {@rect(id)}, {stroke.dimension()} {sizes}"],
   })
 }
 
@@ -174,7 +175,7 @@ fn Model.add_side(edit self, reply: Reply, path: Str, take side: Board) {
 }
 
 fn Model.expect_piece(self, reply: Reply, path: Str, id: Int) {
-  expect shop.place(reply, "{path}.rect") == @place(id)
+  expect shop.rect(reply, "{path}.rect") == @rect(id)
   expect shop.wood(reply, "{path}.wood") == @board(id).wood()
   expect reply.text_at("{path}.status") == @status(id)
   expect reply.json_at("{path}.is_condemned") == "{@is_bad(id)}"
@@ -191,7 +192,7 @@ fn Model.fit(edit self) {
   reply = shop.new_panel(cabinet, "panel {@panels.size}", id)
   if @status(id) != "shelved" { return @expect_refusal(reply, "409 {@status(id)}") }
   if @is_bad(id) { return @expect_refusal(reply, "409 condemned") }
-  @panels[reply.int_at("id")] = Panel { cabinet, piece: id, first: @board(id) }
+  @panels[reply.int_at("id")] = Panel { cabinet, piece: id, first_piece: @board(id) }
 }
 
 fn Model.discard(edit self) {
@@ -270,7 +271,7 @@ fn Model.remake(edit self) {
     @status(id) == "shelved"
       and not @board(id).history.is_empty()
       and not @is_bad(id)
-      and @board(id).covers(@wanted(panel))
+      and @board(id).covers(@first_piece(panel))
   })
 
   piece = usable.min_by(id => (@board(id).cells.size, id))
@@ -318,12 +319,12 @@ fn Model.choose(self, boards: [Board], panel: Int) -> (Int, List<Cell>)? {
 
 // Lays the panel on each cell of the board in turn, until it's all on good wood.
 fn Model.room(self, board: Board, panel: Int) -> List<Cell>? {
-  wanted = @wanted(panel)
-  if not board.covers(wanted) { return none }
+  first_piece = @first_piece(panel)
+  if not board.covers(first_piece) { return none }
 
   good = Set.of(board.cells).difference(Set.of(@defects.flat_map(defect => defect.cells)))
-  is_turned = board.has_grain_along_x != wanted.has_grain_along_x
-  (length, width) = (wanted.lines(not is_turned).size, wanted.lines(is_turned).size)
+  is_turned = board.has_grain_along_x != first_piece.has_grain_along_x
+  (length, width) = (first_piece.lines(not is_turned).size, first_piece.lines(is_turned).size)
   board.cells
     .sorted_by(cell => (cell.x, cell.y))
     .map(corner => cells_in(corner.sheet, corner.x, corner.y, length, width))
@@ -359,7 +360,7 @@ fn Model.expect_job(self, reply: Reply, job: Job) {
     return
   }
 
-  expect shop.place(reply, "place") == @outline(plan.place)
+  expect shop.rect(reply, "place") == @outline(plan.place)
   expect shop.cuts(reply) == @planned_strokes(job, plan).map(stroke => {
     "{stroke.dimension()} {@mm(stroke.first)}/{@mm(stroke.kerf)}/{@mm(stroke.second)}"
   })
@@ -367,8 +368,8 @@ fn Model.expect_job(self, reply: Reply, job: Job) {
 
 // How many lines of a piece the panel takes, with their grains in line.
 fn Model.needed(self, piece: Int, panel: Int, is_x: Bool) -> Int {
-  (board, wanted) = (@board(piece), @wanted(panel))
-  wanted.lines(is_x == (board.has_grain_along_x == wanted.has_grain_along_x)).size
+  (board, first_piece) = (@board(piece), @first_piece(panel))
+  first_piece.lines(is_x == (board.has_grain_along_x == first_piece.has_grain_along_x)).size
 }
 
 fn Model.cut_to(self, piece: Int, panel: Int) -> Text {
@@ -462,7 +463,7 @@ fn Model.refuse_cut(edit self, reply: Reply, wanted: Str, job: Job, stroke: Stro
 // Which side stays reserved. If the job needs a new place, this gives it one.
 fn Model.side_kept(edit self, edit job: Job, sides: [Board]) -> Int? {
   edit plan = job.plan else {
-    usable = [0, 1].filter(i => sides[i].covers(@wanted(job.panel)))
+    usable = [0, 1].filter(i => sides[i].covers(@first_piece(job.panel)))
     kept = try usable.min_by(i => (sides[i].cells.size, i))
     @outcomes.add("kept the {["near", "far"][kept]} side of {usable.size}")
     return kept
@@ -486,13 +487,13 @@ fn Model.side_kept(edit self, edit job: Job, sides: [Board]) -> Int? {
 fn Model.finish(edit self, job: Job) {
   reply = shop.finish(job.id)
   if not @can_finish(job) { return @expect_refusal(reply, "409 wrong_wood") }
-  if @board(job.piece).cells.size > @wanted(job.panel).cells.size {
+  if @board(job.piece).cells.size > @first_piece(job.panel).cells.size {
     return @expect_refusal(reply, "409 not_cut_to_size")
   }
 
   expect reply.status() == 200 and not @is_bad(job.piece)
   if job.plan is some(plan) {
-    expect @place(job.piece) == @outline(plan.place)
+    expect @rect(job.piece) == @outline(plan.place)
     @outcomes.add("done to a plan")
   }
 
@@ -541,7 +542,7 @@ fn Model.work_too_late(edit self) {
 fn Model.correct(edit self) {
   used = @jobs.flat_map(job => @boards_of(job))
   replacements = @panels.values()
-    .filter(panel => @board(panel.piece).sheet() != panel.first.sheet())
+    .filter(panel => @board(panel.piece).sheet() != panel.first_piece.sheet())
     .map(panel => @board(panel.piece))
   aims = used + replacements
   target = if not aims.is_empty() and @rng.below(4) > 0 {
@@ -596,7 +597,7 @@ fn Model.correct(edit self) {
 }
 
 // The two whose sheets a job depends on.
-fn Model.boards_of(self, job: Job) -> List<Board> { [@board(job.piece), @wanted(job.panel)] }
+fn Model.boards_of(self, job: Job) -> List<Board> { [@board(job.piece), @first_piece(job.panel)] }
 
 // Changes one of those sheets in the database, whatever that does to its remakes.
 fn Model.change_by_hand(edit self) {
@@ -619,7 +620,7 @@ fn Model.change_by_hand(edit self) {
 fn Model.set_wood(edit self, sample: Board) {
   for id in @boards.keys() { @boards[id] = @board(id).with_wood_of(sample) }
   for id in @panels.keys() {
-    @panels[id] = Panel { ..copy @panel(id), first: @wanted(id).with_wood_of(sample) }
+    @panels[id] = Panel { ..copy @panel(id), first_piece: @first_piece(id).with_wood_of(sample) }
   }
 }
 
@@ -630,9 +631,9 @@ fn Board.with_wood_of(self, sample: Board) -> Board {
 
 // Whether the panel could be sawn from the job's piece, or is just what its place would make.
 fn Model.can_finish(self, job: Job) -> Bool {
-  (board, panel) = (@board(job.piece), @wanted(job.panel))
-  plan = job.plan else return board.covers(panel)
-  Board { ..copy board, cells: plan.place }.is_like(panel)
+  (board, first_piece) = (@board(job.piece), @first_piece(job.panel))
+  plan = job.plan else return board.covers(first_piece)
+  Board { ..copy board, cells: plan.place }.is_like(first_piece)
 }
 
 fn Model.expect_ancestry(self, id: Int) {
@@ -643,7 +644,7 @@ fn Model.expect_ancestry(self, id: Int) {
       .map(name => reply.json_at("{at}.cut.{name}").without_trailing_zeros())
       .join(" + ")
     dimension = reply.text_at("{at}.cut.dimension")
-    "{reply.int_at("{at}.id")}: {shop.place(reply, "{at}.rect")}, {dimension} {sizes}"
+    "{reply.int_at("{at}.id")}: {shop.rect(reply, "{at}.rect")}, {dimension} {sizes}"
   })
 
   expect history == @board(id).history

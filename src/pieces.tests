@@ -1,7 +1,7 @@
 import keys { KeyChecks }
 import server/scenarios
 import ./main { with_server }
-import ./shop { admin, new_bad_panel, new_offcut, new_sheet, place, refusal, saw }
+import ./shop { admin, new_bad_panel, new_offcut, new_sheet, rect, refusal, saw }
 
 with scenarios
 with Keys, KeyChecks = shop.test_keys()
@@ -9,7 +9,7 @@ with Keys, KeyChecks = shop.test_keys()
 test "a new sheet is one piece, on the shelf" {
   with_server(() => {
     whole = admin().get("/pieces/{new_sheet("A").int_at("piece_id")}")
-    expect place(whole) == "2440x1220 at 0,0"
+    expect rect(whole) == "2440x1220 at 0,0"
     expect whole.text_at("status") == "shelved" and whole.json_at("parent_id") == "null"
     expect whole.text_at("wood.finish") == "birch"
     expect admin().get("/pieces/99").status() == 404

@@ -3,7 +3,7 @@ import keys { KeyChecks }
 import server/scenarios { Reply }
 import ./main { with_server }
 import ./shop {
-  admin, cancel, cuts, finish, mark, new_bad_panel, new_offcut, new_sheet, place, refusal, saw,
+  admin, cancel, cuts, finish, mark, new_bad_panel, new_offcut, new_sheet, rect, refusal, saw,
   saw_as_planned, saw_for, status_of,
 }
 
@@ -36,17 +36,17 @@ test "a plan works around a knot, and its cuts end with a sound panel at the pla
     planned: List<Text> = ["width 400/3/97", "length 147/3/1350", "length 600/3/747"]
     var leftovers = List<Text>()
     for done in 0..3 {
-      expect place(job, "place") == "600x400 at 150,0" and cuts(job) == planned[done..]
+      expect rect(job, "place") == "600x400 at 150,0" and cuts(job) == planned[done..]
       expect refusal(finish(job.int_at("id"))) == "409 not_cut_to_size"
       job = saw_as_planned(job)
       expect job.text_at("leftover.status") == "shelved"
-      leftovers.push("{place(job, "leftover.rect")} {job.json_at("leftover.is_condemned")}")
+      leftovers.push("{rect(job, "leftover.rect")} {job.json_at("leftover.is_condemned")}")
     }
 
     expect leftovers == ["1500x97 at 0,403 false", "147x400 at 0,0 true", "747x400 at 753,0 false"]
     expect cuts(job).is_empty() and finish(job.int_at("id")).text_at("status") == "done"
     fitted = admin().get("/pieces/{admin().get("/panels/{panel}").int_at("piece_id")}")
-    expect place(fitted) == "600x400 at 150,0" and fitted.json_at("is_condemned") == "false"
+    expect rect(fitted) == "600x400 at 150,0" and fitted.json_at("is_condemned") == "false"
   })
 }
 
@@ -57,7 +57,7 @@ test "a sound offcut is planned on before a smaller flawed one, or a sheet" {
     _ = new_sheet("uncut", "600", "400")
 
     job = shop.plan(new_bad_panel("Galaga"), open_sheet: true)
-    expect job.int_at("piece.id") == sound and place(job, "place") == "600x400 at 0,0"
+    expect job.int_at("piece.id") == sound and rect(job, "place") == "600x400 at 0,0"
     expect cuts(job) == ["width 400/3/197", "length 600/3/1397"]
   })
 }
@@ -70,11 +70,11 @@ test "a place is in its sheet's coordinates, and wood that's thinner than the bl
     _ = mark(1, "1300", "200", "20", "2")
 
     var job = shop.plan(new_bad_panel("Galaga"))
-    expect place(job, "piece.rect") == "602x500 at 1000,200"
-    expect place(job, "place") == "600x400 at 1000,202"
+    expect rect(job, "piece.rect") == "602x500 at 1000,200"
+    expect rect(job, "place") == "600x400 at 1000,202"
     expect cuts(job) == ["width 0/2/498", "width 400/3/95", "length 600/2/0"]
     for _ in 0..3 { job = saw_as_planned(job) }
-    expect place(job, "piece.rect") == "600x400 at 1000,202"
+    expect rect(job, "piece.rect") == "600x400 at 1000,202"
       and finish(job.int_at("id")).status() == 200
   })
 }
@@ -89,7 +89,7 @@ test "a sheet is opened only if that's asked for, and the place follows its grai
     expect refusal(declined) == "409 no_offcut"
 
     job = shop.plan(panel, open_sheet: true)
-    expect job.int_at("piece.id") == small and place(job, "place") == "400x600 at 0,0"
+    expect job.int_at("piece.id") == small and rect(job, "place") == "400x600 at 0,0"
     expect cuts(job) == ["width 600/3/617", "length 400/3/817"]
   })
 }
@@ -130,8 +130,7 @@ test "a cut that misses the place keeps its side, though the other is sound and 
   with_server(() => {
     _ = new_knotty_offcut()
     job = saw_for(shop.plan(new_bad_panel("Galaga")).int_at("id"), "length", "800", "3", "697")
-    expect place(job, "piece.rect") == "800x500 at 0,0"
-      and place(job, "place") == "600x400 at 150,0"
+    expect rect(job, "piece.rect") == "800x500 at 0,0" and rect(job, "place") == "600x400 at 150,0"
     expect cuts(job) == ["width 400/3/97", "length 147/3/650", "length 600/3/47"]
   })
 }
@@ -142,9 +141,9 @@ test "a cut into the place gets a new one, and the plan keeps its own blade" {
     id = shop.plan(new_bad_panel("Galaga")).int_at("id")
     (first, kerf) = each(("700", "3"), ("693", "10"))
     job = saw_for(id, "length", first, kerf, "797")
-    expect place(job, "piece.rect") == "797x500 at 703,0"
-    expect place(job, "place") == "600x400 at 703,0"
-      and place(show(job), "place") == place(job, "place")
+    expect rect(job, "piece.rect") == "797x500 at 703,0"
+    expect rect(job, "place") == "600x400 at 703,0"
+      and rect(show(job), "place") == rect(job, "place")
     expect cuts(job) == ["width 400/3/97", "length 600/3/194"]
     expect status_of(job.int_at("leftover.id")) == "shelved"
   })
@@ -196,7 +195,7 @@ test "a defect that's marked beside the place counts when a cut calls for a new 
     _ = new_knotty_offcut()
     id = shop.plan(new_bad_panel("Galaga")).int_at("id")
     _ = mark(1, "750", "0")
-    expect place(saw_for(id, "length", "700", "3", "797"), "place") == "600x400 at 703,10"
+    expect rect(saw_for(id, "length", "700", "3", "797"), "place") == "600x400 at 703,10"
     expect mark(1, "1302", "409").int_at("spoiled_remakes.0.id") == id
   })
 }
@@ -243,7 +242,7 @@ test "the sound part of a panel that's been taken out can be planned on" {
 
     _ = finish(job.int_at("id"))
     planned = shop.plan(panel)
-    expect planned.int_at("piece.id") == large and place(planned, "place") == "600x400 at 10,0"
+    expect planned.int_at("piece.id") == large and rect(planned, "place") == "600x400 at 10,0"
   })
 }
 
@@ -258,7 +257,7 @@ test "a whole sheet that's been taken out as a panel is planned on only with ope
     panel = new_bad_panel("Galaga")
     expect refusal(shop.plan(panel)) == "409 no_offcut"
     job = shop.plan(panel, open_sheet: true)
-    expect job.int_at("piece.id") == whole and place(job, "place") == "600x400 at 10,0"
+    expect job.int_at("piece.id") == whole and rect(job, "place") == "600x400 at 10,0"
     expect cuts(job) == ["length 7/3/890", "length 600/3/287"]
   })
 }

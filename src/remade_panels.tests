@@ -2,7 +2,7 @@
 import keys { KeyChecks }
 import server/scenarios
 import ./main { with_server }
-import ./shop { admin, correct, cut_to, cuts, finish, new_offcut, place, refusal, saw_for }
+import ./shop { admin, correct, cut_to, cuts, finish, new_offcut, rect, refusal, saw_for }
 
 with scenarios
 with Keys, KeyChecks = shop.test_keys()
@@ -48,7 +48,7 @@ test "a plan goes by the first piece's grain, and goes on if the fitted piece is
     expect correct(fitted_sheet, `{"grain": "along_width"}`).status() == 200
     _ = new_offcut("square", 700, 700)
     job = shop.plan(panel)
-    expect job.status() == 201 and place(job, "place") == "600x400 at 0,0"
+    expect job.status() == 201 and rect(job, "place") == "600x400 at 0,0"
     expect cuts(job) == ["width 400/3/297", "length 600/3/97"]
 
     expect refusal(correct(first_sheet, `{"finish": "oak"}`)) == "409 remake_in_the_way"

@@ -76,7 +76,7 @@ fn plan_of(edit tx: Tx, remake: Remake) -> Plan? {
 // The piece that a panel was first recorded with, which says what wood and size it should be. A
 // panel only gets another piece by a remake, so that's the one that its oldest remake set out to
 // replace.
-fn original_of(edit tx: Tx, id: Id<Panels>) -> Piece {
+fn first_piece_of(edit tx: Tx, id: Id<Panels>) -> Piece {
   row.required(tx.one<Piece>("""
     select * from {pieces.rows()} as piece
     where piece.id = coalesce(
@@ -86,19 +86,19 @@ fn original_of(edit tx: Tx, id: Id<Panels>) -> Piece {
 }
 
 fn job(edit tx: Tx, remake: Remake) -> Job {
-  original = original_of(edit tx, remake.panel_id)
+  first_piece = first_piece_of(edit tx, remake.panel_id)
   new_piece = pieces.get(edit tx, remake.new_piece_id)
   open_plan = plan_of(edit tx, remake)
   Job {
     remake: Flat(remake),
     piece: pieces.inspect(edit tx, new_piece),
-    cut_to: replacement.target(new_piece, original),
+    cut_to: replacement.target(new_piece, first_piece),
     place: open_plan?.place,
     cuts: open_plan.map(plan => plan.cuts(new_piece.rect)),
   }
 }
 
-data Need { old_piece_id: Id<Pieces>, original: Piece }
+data Need { old_piece_id: Id<Pieces>, first_piece: Piece }
 
 // What to replace, and what to match, if the panel needs a remake and doesn't have one.
 fn need_of(edit tx: Tx, id: Id<Panels>) -> Need {
@@ -109,12 +109,12 @@ fn need_of(edit tx: Tx, id: Id<Panels>) -> Need {
   }
 
   fitted = pieces.get(edit tx, panel.piece_id)
-  original = original_of(edit tx, id)
-  if replacement.is_like(fitted, original) and not pieces.inspect(edit tx, fitted).is_condemned {
+  first_piece = first_piece_of(edit tx, id)
+  if replacement.is_like(fitted, first_piece) and not pieces.inspect(edit tx, fitted).is_condemned {
     fail error.conflict("No defect has been marked in that panel.", code: "panel_is_sound")
   }
 
-  Need { old_piece_id: fitted.id, original }
+  Need { old_piece_id: fitted.id, first_piece }
 }
 
 fn no_offcut() -> error.Error {
@@ -122,9 +122,9 @@ fn no_offcut() -> error.Error {
 }
 
 fn start_remake(_: Worker, edit tx: Tx, id: Id<Panels>, _body: NoBody) -> Created<Job> {
-  Need { old_piece_id, original } = need_of(edit tx, id)
-  offcuts = shelved_like(edit tx, original)
-  offcut = reserve_best(edit tx, offcuts, original) else fail no_offcut()
+  Need { old_piece_id, first_piece } = need_of(edit tx, id)
+  offcuts = shelved_like(edit tx, first_piece)
+  offcut = reserve_best(edit tx, offcuts, first_piece) else fail no_offcut()
 
   remake = row.required(tx.execute_one<Remake>("""
     insert into {access.remakes()} (panel_id, status, old_piece_id, new_piece_id)
@@ -136,11 +136,11 @@ fn start_remake(_: Worker, edit tx: Tx, id: Id<Panels>, _body: NoBody) -> Create
 data NewPlan is Json { kerf: Extent, open_sheet: Bool = false }
 
 fn start_planned_remake(_: Worker, edit tx: Tx, id: Id<Panels>, new: NewPlan) -> Created<Job> {
-  Need { old_piece_id, original } = need_of(edit tx, id)
-  shelf = shelved_like(edit tx, original)
+  Need { old_piece_id, first_piece } = need_of(edit tx, id)
+  shelf = shelved_like(edit tx, first_piece)
   patches = pieces.patches_for(edit tx, shelf)
   Choice { piece, place } =
-    replacement.choose(shelf, original, patches, new.open_sheet) else fail no_offcut()
+    replacement.choose(shelf, first_piece, patches, new.open_sheet) else fail no_offcut()
 
   pieces.set_status(edit tx, piece.id, :reserved)
   remake = row.required(tx.execute_one<Remake>("""
@@ -154,23 +154,24 @@ fn start_planned_remake(_: Worker, edit tx: Tx, id: Id<Panels>, new: NewPlan) ->
 }
 
 // This only saves reading pieces that `replacement.pick` and `choose` would pass over.
-fn shelved_like(edit tx: Tx, panel: Piece) -> List<Piece> {
+fn shelved_like(edit tx: Tx, first_piece: Piece) -> List<Piece> {
   tx.all<Piece>("""
     select * from {pieces.rows()} as piece
-    where status = 'shelved' and finish = {panel.wood.finish} and thickness = {panel.wood.thickness}
+    where status = 'shelved' and finish = {first_piece.wood.finish}
+      and thickness = {first_piece.wood.thickness}
     """)
 }
 
-fn reserve_best(edit tx: Tx, offcuts: [Piece], panel: Piece) -> Piece? {
-  best = try replacement.pick(offcuts, panel, pieces.patches_for(edit tx, offcuts))
+fn reserve_best(edit tx: Tx, offcuts: [Piece], first_piece: Piece) -> Piece? {
+  best = try replacement.pick(offcuts, first_piece, pieces.patches_for(edit tx, offcuts))
   pieces.set_status(edit tx, best.id, :reserved)
   best
 }
 
 // No request leaves an open remake with the wrong wood, but a change in the database itself can,
 // and so could an earlier release.
-fn check_wood(edit tx: Tx, remake: Remake, reserved: Piece, original: Piece) {
-  if not replacement.still_suits(reserved, plan_of(edit tx, remake)?.place, original) {
+fn check_wood(edit tx: Tx, remake: Remake, reserved: Piece, first_piece: Piece) {
+  if not replacement.still_suits(reserved, plan_of(edit tx, remake)?.place, first_piece) {
     fail error.conflict(
       "The reserved piece is the wrong wood for the panel. Cancel the remake, with a \"cut\" if the piece has been sawn.",
       code: "wrong_wood",
@@ -183,13 +184,13 @@ data Progress is Json { job: Flat<Job>, leftover: Inspected? }
 // The reservation passes to one side, and the other goes on the shelf.
 fn cut_for_remake(by: Worker, edit tx: Tx, id: Id<Remakes>, cut: Cut) -> Created<Progress> {
   remake = get_open(edit tx, id)
-  original = original_of(edit tx, remake.panel_id)
+  first_piece = first_piece_of(edit tx, remake.panel_id)
   parent = pieces.get(edit tx, remake.new_piece_id)
-  check_wood(edit tx, remake, parent, original)
+  check_wood(edit tx, remake, parent, first_piece)
   (first, second) = cuts.cut_up(edit tx, by, parent, cut)
 
   children = [first, second].filter_map(side => side)
-  heir = pass_on(edit tx, remake, children, original) else fail error.conflict(
+  heir = pass_on(edit tx, remake, children, first_piece) else fail error.conflict(
     "Neither side would be large enough for the panel. To record this cut, send it as \"cut\" to POST /remakes/{id.value}/cancel.",
     code: "too_small",
   )
@@ -202,15 +203,15 @@ fn cut_for_remake(by: Worker, edit tx: Tx, id: Id<Remakes>, cut: Cut) -> Created
 }
 
 // Moves a remake to the side of a cut that it can go on with, and returns that side.
-fn pass_on(edit tx: Tx, remake: Remake, sides: [Piece], panel: Piece) -> Piece? {
+fn pass_on(edit tx: Tx, remake: Remake, sides: [Piece], first_piece: Piece) -> Piece? {
   plan = plan_of(edit tx, remake) else {
-    heir = try reserve_best(edit tx, sides, panel)
+    heir = try reserve_best(edit tx, sides, first_piece)
     tx.save(access.remakes(), remake, Remake { ..remake, new_piece_id: heir.id })
     return heir
   }
 
   Choice { piece, place } =
-    try replacement.choose_side(sides, plan.place, panel, pieces.patches_for(edit tx, sides))
+    try replacement.choose_side(sides, plan.place, first_piece, pieces.patches_for(edit tx, sides))
   pieces.set_status(edit tx, piece.id, :reserved)
 
   // The database checks each update by itself, so the piece and the place have to move in one.
@@ -224,10 +225,10 @@ fn pass_on(edit tx: Tx, remake: Remake, sides: [Piece], panel: Piece) -> Piece? 
 // Fits the new piece. The old one goes on the shelf, where its sound parts can be sawn off.
 fn finish_remake(_: Worker, edit tx: Tx, id: Id<Remakes>, _body: NoBody) -> Remake {
   remake = get_open(edit tx, id)
-  original = original_of(edit tx, remake.panel_id)
+  first_piece = first_piece_of(edit tx, remake.panel_id)
   new_piece = pieces.get(edit tx, remake.new_piece_id)
-  check_wood(edit tx, remake, new_piece, original)
-  if not replacement.is_cut_to_size(new_piece, original) {
+  check_wood(edit tx, remake, new_piece, first_piece)
+  if not replacement.is_cut_to_size(new_piece, first_piece) {
     fail error.conflict("The reserved piece hasn't been cut to size.", code: "not_cut_to_size")
   }
 
@@ -291,7 +292,7 @@ pub fn spoiled_by(edit tx: Tx, defect_id: Id<Defects>) -> List<Remake> {
 }
 
 // The open remakes that couldn't go on as they are if a sheet were corrected to this wood. It may
-// be the sheet of the panel's original or of the reserved piece.
+// be the sheet of the panel's first piece or of the reserved piece.
 pub fn in_the_way(edit tx: Tx, sheet_id: Id<Sheets>, wood: Wood) -> List<Remake> {
   open = tx.all<Remake>("""
     with on_sheet as (select id from {access.pieces()} where sheet_id = {sheet_id})
@@ -304,10 +305,10 @@ pub fn in_the_way(edit tx: Tx, sheet_id: Id<Sheets>, wood: Wood) -> List<Remake>
     """)
 
   open.filter(remake => {
-    original = original_of(edit tx, remake.panel_id)
+    first_piece = first_piece_of(edit tx, remake.panel_id)
     new_piece = pieces.get(edit tx, remake.new_piece_id)
     place = plan_of(edit tx, remake)?.place
-    not replacement.allows_correction(new_piece, place, original, sheet_id, wood)
+    not replacement.allows_correction(new_piece, place, first_piece, sheet_id, wood)
   })
 }
 

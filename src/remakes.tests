@@ -5,7 +5,7 @@ import server/scenarios
 import ./main { with_server }
 import ./shop {
   admin, cancel, cancel_with_cut, finish, mark, new_bad_panel, new_cabinet, new_offcut, new_panel,
-  new_sheet, place, refusal, saw, saw_for, status_of,
+  new_sheet, rect, refusal, saw, saw_for, status_of,
 }
 
 with scenarios
@@ -137,7 +137,7 @@ test "an offcut is sawn down and fitted, and the panel then traces back to its n
 
     // Both sides would do, so the smaller stays reserved.
     halved = saw_for(id, "width", "897", "3", "600")
-    expect place(halved, "piece.rect") == "401x600 at 0,900"
+    expect rect(halved, "piece.rect") == "401x600 at 0,900"
     expect halved.text_at("piece.status") == "reserved"
     expect status_of(halved.int_at("leftover.id")) == "shelved"
     expect refusal(finish(id)) == "409 not_cut_to_size"
@@ -187,8 +187,8 @@ test "an offcut that's sawn too small is canceled with its cut, and isn't offere
 
     canceled = cancel_with_cut(1, "length", "590", "3", "107")
     expect canceled.status() == 200 and canceled.text_at("status") == "canceled"
-    expect place(canceled, "first.rect") == "590x500 at 0,0"
-    expect place(canceled, "second.rect") == "107x500 at 593,0"
+    expect rect(canceled, "first.rect") == "590x500 at 0,0"
+    expect rect(canceled, "second.rect") == "107x500 at 593,0"
     for side in ["first", "second"] {
       expect canceled.text_at("{side}.status") == "shelved"
       expect canceled.json_at(side) == admin().get("/pieces/{canceled.int_at("{side}.id")}").body
@@ -208,8 +208,8 @@ test "a cancel takes a cut that leaves room for the panel, and the next remake r
 
     canceled = cancel_with_cut(1, "length", "650", "3", "47")
     expect canceled.status() == 200
-    expect place(canceled, "first.rect") == "650x500 at 0,0"
-    expect place(canceled, "second.rect") == "47x500 at 653,0"
+    expect rect(canceled, "first.rect") == "650x500 at 0,0"
+    expect rect(canceled, "second.rect") == "47x500 at 653,0"
     for side in ["first", "second"] { expect status_of(canceled.int_at("{side}.id")) == "shelved" }
     expect shop.remake(panel).int_at("piece.id") == canceled.int_at("first.id")
   })

@@ -12,12 +12,12 @@ fn offcut(id: Int, length: Extent, width: Extent, grain: Grain = :along_length) 
   }
 }
 
-// It's 600 along the grain by 400 across it.
-fn bad_panel() -> Piece { Piece { ..offcut(99, 600, 400), status: :fitted } }
+// The panel's first piece is 600 along the grain by 400 across it.
+fn first_piece() -> Piece { Piece { ..offcut(99, 600, 400), status: :fitted } }
 
 // The id of the offcut for that panel.
 fn picked(offcuts: [Piece], patches: Patches = Map()) -> Int? {
-  pick(offcuts, bad_panel(), patches).map(chosen => chosen.id.value)
+  pick(offcuts, first_piece(), patches).map(chosen => chosen.id.value)
 }
 
 test "the smallest by area is picked, and the older of a tie, in any order" {
@@ -68,7 +68,7 @@ fn knots(sheet_ids: [Int]) -> Patches {
 }
 
 fn chosen(shelf: [Piece], patches: Patches = Map(), open_sheet: Bool = true) -> Int? {
-  choose(shelf, bad_panel(), patches, open_sheet).map(choice => choice.piece.id.value)
+  choose(shelf, first_piece(), patches, open_sheet).map(choice => choice.piece.id.value)
 }
 
 test "a plan takes a sound offcut, then a condemned one, then a sheet, however large each is" {
@@ -107,9 +107,9 @@ test "the side that holds the place is kept, and otherwise the sides are chosen 
   near = offcut(1, 800, 400)
   far = Piece { ..near, id: Id(2), rect: Rect { x: 803, y: 0, length: 900, width: 400 } }
   missed = Rect { x: 200, y: 0, length: 600, width: 400 }
-  expect choose_side([near, far], missed, bad_panel(), knots([1]))
+  expect choose_side([near, far], missed, first_piece(), knots([1]))
     == Choice { piece: near, place: missed }
-  expect choose_side([near, far], Rect { ..missed, x: 200.001 }, bad_panel(), knots([1]))
+  expect choose_side([near, far], Rect { ..missed, x: 200.001 }, first_piece(), knots([1]))
     == Choice { piece: far, place: Rect { ..missed, x: 803 } }
 }
 
@@ -117,7 +117,7 @@ test "the side that holds the place is kept, and otherwise the sides are chosen 
 
 test "a fitted piece is like its panel if it's the same wood, and the same size along the grain" {
   good = offcut(1, 600, 400)
-  expect is_like(good, bad_panel()) and is_like(offcut(1, 400, 600, :along_width), bad_panel())
+  expect is_like(good, first_piece()) and is_like(offcut(1, 400, 600, :along_width), first_piece())
   expect is_like(offcut(1, 500, 500, :along_width), offcut(99, 500, 500))
 
   bad = each(
@@ -126,13 +126,13 @@ test "a fitted piece is like its panel if it's the same wood, and the same size 
     offcut(1, 600, 400, :along_width),
     offcut(1, 600.001, 400),
   )
-  expect not is_like(bad, bad_panel())
+  expect not is_like(bad, first_piece())
 }
 
 test "a reserved piece still suits if it's the panel's wood, and covers it with the grain in line" {
   good = offcut(1, 600, 400)
-  expect still_suits(good, none, bad_panel())
-  expect still_suits(offcut(1, 600, 600, :along_width), none, bad_panel())
+  expect still_suits(good, none, first_piece())
+  expect still_suits(offcut(1, 600, 600, :along_width), none, first_piece())
 
   bad = each(
     Piece { ..good, wood: Wood { ..good.wood, finish: "oak" } },
@@ -140,12 +140,12 @@ test "a reserved piece still suits if it's the panel's wood, and covers it with 
     offcut(1, 600, 599.999, :along_width),
     offcut(1, 399.999, 600, :along_width),
   )
-  expect not still_suits(bad, none, bad_panel())
+  expect not still_suits(bad, none, first_piece())
 }
 
 test "a place no longer suits once the grain is turned, unless it's square" {
   (large, turned) = (offcut(1, 900, 900), offcut(1, 900, 900, :along_width))
-  expect still_suits(large, geometry.whole(600, 400), bad_panel())
-  expect not still_suits(turned, geometry.whole(600, 400), bad_panel())
+  expect still_suits(large, geometry.whole(600, 400), first_piece())
+  expect not still_suits(turned, geometry.whole(600, 400), first_piece())
   expect still_suits(turned, geometry.whole(400, 400), offcut(99, 400, 400))
 }

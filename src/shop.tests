@@ -68,7 +68,7 @@ pub fn change_by_hand(sheet_id: Int, finish: Str, thickness: Str, grain: Str) {
 }
 
 // The rectangle at `path` in a reply, as in "600x400 at 0,403.175".
-pub fn place(reply: Reply, path: Str = "rect") -> Text {
+pub fn rect(reply: Reply, path: Str = "rect") -> Text {
   mm = ["length", "width", "x", "y"].map(name => {
     reply.json_at("{path}.{name}").without_trailing_zeros()
   })
@@ -196,6 +196,6 @@ pub fn remake_a_panel() {
 pub fn reserve_both_sides() {
   _ = saw(new_sheet("A", "1403", "500").int_at("piece_id"), "length", "700", "3", "700")
   planned = plan(new_bad_panel("Galaga"))
-  expect planned.int_at("piece.id") == 2 and place(planned, "place") == "600x400 at 0,0"
+  expect planned.int_at("piece.id") == 2 and rect(planned, "place") == "600x400 at 0,0"
   expect remake(new_bad_panel("Joust")).int_at("piece.id") == 3
 }

@@ -16,8 +16,11 @@ import ./cuts
 import ./geometry { Cut, Extent, Rect }
 import ./piece { Piece }
 import ./pieces { Inspected }
+import ./placement { Choice }
 import ./plan { Plan }
-import ./replacement { Choice, Target }
+import ./replacement
+import ./sizing { Target }
+import ./suitability
 import ./wood { Wood }
 
 pub fn add_routes(edit router: http.Router<Bearer>) {
@@ -92,7 +95,7 @@ fn job(edit tx: Tx, remake: Remake) -> Job {
   Job {
     remake: Flat(remake),
     piece: pieces.inspect(edit tx, new_piece),
-    cut_to: replacement.target(new_piece, first_piece),
+    cut_to: sizing.target(new_piece, first_piece),
     place: open_plan?.place,
     cuts: open_plan.map(plan => plan.cuts(new_piece.rect)),
   }
@@ -110,7 +113,7 @@ fn need_of(edit tx: Tx, id: Id<Panels>) -> Need {
 
   fitted = pieces.get(edit tx, panel.piece_id)
   first_piece = first_piece_of(edit tx, id)
-  if replacement.is_like(fitted, first_piece) and not pieces.inspect(edit tx, fitted).is_condemned {
+  if suitability.is_like(fitted, first_piece) and not pieces.inspect(edit tx, fitted).is_condemned {
     fail error.conflict("No defect has been marked in that panel.", code: "panel_is_sound")
   }
 
@@ -140,7 +143,7 @@ fn start_planned_remake(_: Worker, edit tx: Tx, id: Id<Panels>, new: NewPlan) ->
   shelf = shelved_like(edit tx, first_piece)
   patches = pieces.patches_for(edit tx, shelf)
   Choice { piece, place } =
-    replacement.choose(shelf, first_piece, patches, new.open_sheet) else fail no_offcut()
+    placement.choose(shelf, first_piece, patches, new.open_sheet) else fail no_offcut()
 
   pieces.set_status(edit tx, piece.id, :reserved)
   remake = row.required(tx.execute_one<Remake>("""
@@ -153,7 +156,7 @@ fn start_planned_remake(_: Worker, edit tx: Tx, id: Id<Panels>, new: NewPlan) ->
   Created(job(edit tx, remake))
 }
 
-// This only saves reading pieces that `replacement.pick` and `choose` would pass over.
+// This only saves reading pieces that `replacement.pick` and `placement.choose` would pass over.
 fn shelved_like(edit tx: Tx, first_piece: Piece) -> List<Piece> {
   tx.all<Piece>("""
     select * from {pieces.rows()} as piece
@@ -171,7 +174,7 @@ fn reserve_best(edit tx: Tx, offcuts: [Piece], first_piece: Piece) -> Piece? {
 // No request leaves an open remake with the wrong wood, but a change in the database itself can,
 // and so could an earlier release.
 fn check_wood(edit tx: Tx, remake: Remake, reserved: Piece, first_piece: Piece) {
-  if not replacement.still_suits(reserved, plan_of(edit tx, remake)?.place, first_piece) {
+  if not suitability.still_suits(reserved, plan_of(edit tx, remake)?.place, first_piece) {
     fail error.conflict(
       "The reserved piece is the wrong wood for the panel. Cancel the remake, with a \"cut\" if the piece has been sawn.",
       code: "wrong_wood",
@@ -211,7 +214,7 @@ fn pass_on(edit tx: Tx, remake: Remake, sides: [Piece], first_piece: Piece) -> P
   }
 
   Choice { piece, place } =
-    try replacement.choose_side(sides, plan.place, first_piece, pieces.patches_for(edit tx, sides))
+    try placement.choose_side(sides, plan.place, first_piece, pieces.patches_for(edit tx, sides))
   pieces.set_status(edit tx, piece.id, :reserved)
 
   // The database checks each update by itself, so the piece and the place have to move in one.
@@ -228,7 +231,7 @@ fn finish_remake(_: Worker, edit tx: Tx, id: Id<Remakes>, _body: NoBody) -> Rema
   first_piece = first_piece_of(edit tx, remake.panel_id)
   new_piece = pieces.get(edit tx, remake.new_piece_id)
   check_wood(edit tx, remake, new_piece, first_piece)
-  if not replacement.is_cut_to_size(new_piece, first_piece) {
+  if not sizing.is_cut_to_size(new_piece, first_piece) {
     fail error.conflict("The reserved piece hasn't been cut to size.", code: "not_cut_to_size")
   }
 
@@ -308,7 +311,7 @@ pub fn in_the_way(edit tx: Tx, sheet_id: Id<Sheets>, wood: Wood) -> List<Remake>
     first_piece = first_piece_of(edit tx, remake.panel_id)
     new_piece = pieces.get(edit tx, remake.new_piece_id)
     place = plan_of(edit tx, remake)?.place
-    not replacement.allows_correction(new_piece, place, first_piece, sheet_id, wood)
+    not suitability.allows_correction(new_piece, place, first_piece, sheet_id, wood)
   })
 }
 

@@ -74,8 +74,7 @@ fn consider(piece: Piece, first_piece: Piece, patches: Patches, open_sheet: Bool
   }
 
   if piece.status != :shelved or (piece.parent_id is none and not open_sheet) { return none }
-  if piece.wood.finish != first_piece.wood.finish { return none }
-  if piece.wood.thickness != first_piece.wood.thickness { return none }
+  if not piece.wood.is_same_stock(first_piece.wood) { return none }
 
   size = target(piece, first_piece)
   flaws = patches.get(piece.sheet_id) else []

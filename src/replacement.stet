@@ -16,8 +16,7 @@ fn can_replace(offcut: Piece, first_piece: Piece, patches: Patches) -> Bool {
   claim result == would_do(offcut, first_piece, patches)
 
   if offcut.status != :shelved or offcut.parent_id is none { return false }
-  if offcut.wood.finish != first_piece.wood.finish { return false }
-  if offcut.wood.thickness != first_piece.wood.thickness { return false }
+  if not offcut.wood.is_same_stock(first_piece.wood) { return false }
 
   (has, needs) = (blank_of(offcut), blank_of(first_piece))
   has.along_grain >= needs.along_grain

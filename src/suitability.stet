@@ -15,9 +15,7 @@ pub fn is_like(fitted: Piece, first_piece: Piece) -> Bool {
       and fitted.wood.thickness == first_piece.wood.thickness
       and is_same_size(fitted, first_piece))
 
-  fitted.wood.finish == first_piece.wood.finish
-    and fitted.wood.thickness == first_piece.wood.thickness
-    and is_cut_to_size(fitted, first_piece)
+  fitted.wood.is_same_stock(first_piece.wood) and is_cut_to_size(fitted, first_piece)
 }
 
 // Whether a remake can go on with its piece, and its place if it has one, going by the wood that
@@ -31,8 +29,7 @@ pub fn still_suits(piece: Piece, place: Rect?, first_piece: Piece) -> Bool {
         none => covers(piece, first_piece)
       })
 
-  if piece.wood.finish != first_piece.wood.finish { return false }
-  if piece.wood.thickness != first_piece.wood.thickness { return false }
+  if not piece.wood.is_same_stock(first_piece.wood) { return false }
 
   size = target(piece, first_piece)
   match place {
@@ -92,8 +89,8 @@ pub fn allows_correction(
     if still_suits(piece, place, first_piece) { result }
   }
 
-  (new_piece, new_first_piece) =
-    (corrected(piece, sheet_id, wood), corrected(first_piece, sheet_id, wood))
+  new_piece = corrected(piece, sheet_id, wood)
+  new_first_piece = corrected(first_piece, sheet_id, wood)
   still_suits(new_piece, place, new_first_piece)
     and target(new_piece, new_first_piece) == target(piece, first_piece)
 }

@@ -3,7 +3,24 @@ import sql { Row }
 import ./geometry { Cut, Dimension, Distance, Extent, Mm, Rect }
 
 // The cuts aren't stored, since they follow from this and the piece that's now reserved.
-pub data Plan is Row { kerf: Extent, place: Rect }
+pub data Plan { kerf: Extent, place: Rect }
+
+// A plan as a remake's row holds it, since a record of columns can't itself be optional. The
+// database sees to it that all of these are null, or none are.
+pub data PlanColumns is Row {
+  kerf: Extent? = none,
+  x: Distance? = none,
+  y: Distance? = none,
+  length: Extent? = none,
+  width: Extent? = none,
+}
+
+pub fn PlanColumns.plan(self) -> Plan? {
+  Plan {
+    kerf: try @kerf,
+    place: Rect { x: try @x, y: try @y, length: try @length, width: try @width },
+  }
+}
 
 // The cuts that take a piece down to the place. Each is measured on the side of the one before that
 // holds the place.

@@ -17,7 +17,7 @@ import ./geometry { Cut, Extent, Rect }
 import ./piece { Piece }
 import ./pieces { Inspected }
 import ./placement { Choice }
-import ./plan { Plan }
+import ./plan { Plan, PlanColumns }
 import ./replacement
 import ./sizing { Target }
 import ./suitability
@@ -42,19 +42,23 @@ pub type Status = open | done | canceled | spoiled
 pub Status is Json
 pub Status is Row
 
-pub data Remake is Json, Row {
+pub data Remake is Row {
   id: Id<Remakes>,
   panel_id: Id<Panels>,
   status: Status,
   old_piece_id: Id<Pieces>,
   new_piece_id: Id<Pieces>,
   spoiled_by: Id<Defects>?,
+  plan_columns: PlanColumns = PlanColumns {},
 }
 
-// All that an operator needs: which piece to fetch, and the size to saw it down to. While a planned
-// remake is open, it also says where and how.
-data Job { remake: Flat<Remake>, piece: Inspected, cut_to: Target, place: Rect?, cuts: List<Cut>? }
-Job is Json { writes_null = true }
+pub Remake is Json { skip plan_columns }  // Only a Job shows the plan.
+pub Remake is row_ids.Searchable { skip plan_columns }
+
+// A remake has a plan if it was asked for with one, and only for as long as it's open.
+fn Remake.plan(self) -> Plan? {
+  if @status == :open { @plan_columns.plan() } else { none }
+}
 
 fn get(edit tx: Tx, id: Id<Remakes>) -> Remake {
   tx.find<Remake>(access.remakes(), id) else fail error.not_found("There's no such remake.")
@@ -69,35 +73,66 @@ fn get_open(edit tx: Tx, id: Id<Remakes>) -> Remake {
   remake
 }
 
-// A remake has a plan if it was asked for with one, and only for as long as it's open.
-fn plan_of(edit tx: Tx, remake: Remake) -> Plan? {
-  tx.one<Plan>("""
-    select * from {access.remakes()} where id = {remake.id} and status = 'open' and kerf is not null
-    """)
+data WithFirstPieceId is Row { remake: Remake, first_piece_id: Id<Pieces> }
+
+// A panel only gets another piece by a remake. So its first piece, which says what wood and size it
+// should be, is the one that its oldest remake set out to replace.
+fn with_first_piece_id() -> sql.Rows<WithFirstPieceId> {
+  """
+    select remake.*, (
+      select old_piece_id from {access.remakes()} as oldest
+      where oldest.panel_id = remake.panel_id order by oldest.id limit 1
+    ) as first_piece_id
+    from {access.remakes()}
+    """
 }
 
-// The piece that a panel was first recorded with, which says what wood and size it should be. A
-// panel only gets another piece by a remake, so that's the one that its oldest remake set out to
-// replace.
+// A panel that has had no remake still has its first piece.
 fn first_piece_of(edit tx: Tx, id: Id<Panels>) -> Piece {
   row.required(tx.one<Piece>("""
     select * from {pieces.rows()} as piece
     where piece.id = coalesce(
-      (select old_piece_id from {access.remakes()} where panel_id = {id} order by remake.id limit 1),
+      (select first_piece_id from {with_first_piece_id()} as remake where panel_id = {id} limit 1),
       (select piece_id from {access.panels()} where panel.id = {id}))
     """))
 }
 
-fn job(edit tx: Tx, remake: Remake) -> Job {
+// A remake, with its new piece and the one that this has to match.
+data Work { remake: Remake, new_piece: Piece, first_piece: Piece }
+
+fn work_on(edit tx: Tx, remake: Remake) -> Work {
   first_piece = first_piece_of(edit tx, remake.panel_id)
-  new_piece = pieces.get(edit tx, remake.new_piece_id)
-  open_plan = plan_of(edit tx, remake)
+  Work { remake, new_piece: pieces.get(edit tx, remake.new_piece_id), first_piece }
+}
+
+// An open remake that can be cut or finished. No request leaves one with the wrong wood, but a
+// change in the database itself can, and so could an earlier release.
+fn get_workable(edit tx: Tx, id: Id<Remakes>) -> Work {
+  remake = get_open(edit tx, id)
+  work = work_on(edit tx, remake)
+  if not suitability.still_suits(work.new_piece, remake.plan()?.place, work.first_piece) {
+    fail error.conflict(
+      "The reserved piece is the wrong wood for the panel. Cancel the remake, with a \"cut\" if the piece has been sawn.",
+      code: "wrong_wood",
+    )
+  }
+
+  work
+}
+
+// All that an operator needs: which piece to fetch, and the size to saw it down to. While a planned
+// remake is open, it also says where and how.
+data Job { remake: Flat<Remake>, piece: Inspected, cut_to: Target, place: Rect?, cuts: List<Cut>? }
+Job is Json { writes_null = true }
+
+fn job(edit tx: Tx, remake: Remake) -> Job {
+  Work { new_piece, first_piece, .. } = work_on(edit tx, remake)
   Job {
     remake: Flat(remake),
     piece: pieces.inspect(edit tx, new_piece),
     cut_to: sizing.target(new_piece, first_piece),
-    place: open_plan?.place,
-    cuts: open_plan.map(plan => plan.cuts(new_piece.rect)),
+    place: remake.plan()?.place,
+    cuts: remake.plan().map(plan => plan.cuts(new_piece.rect)),
   }
 }
 
@@ -171,26 +206,12 @@ fn reserve_best(edit tx: Tx, offcuts: [Piece], first_piece: Piece) -> Piece? {
   best
 }
 
-// No request leaves an open remake with the wrong wood, but a change in the database itself can,
-// and so could an earlier release.
-fn check_wood(edit tx: Tx, remake: Remake, reserved: Piece, first_piece: Piece) {
-  if not suitability.still_suits(reserved, plan_of(edit tx, remake)?.place, first_piece) {
-    fail error.conflict(
-      "The reserved piece is the wrong wood for the panel. Cancel the remake, with a \"cut\" if the piece has been sawn.",
-      code: "wrong_wood",
-    )
-  }
-}
-
 data Progress is Json { job: Flat<Job>, leftover: Inspected? }
 
 // The reservation passes to one side, and the other goes on the shelf.
 fn cut_for_remake(by: Worker, edit tx: Tx, id: Id<Remakes>, cut: Cut) -> Created<Progress> {
-  remake = get_open(edit tx, id)
-  first_piece = first_piece_of(edit tx, remake.panel_id)
-  parent = pieces.get(edit tx, remake.new_piece_id)
-  check_wood(edit tx, remake, parent, first_piece)
-  (first, second) = cuts.cut_up(edit tx, by, parent, cut)
+  Work { remake, new_piece, first_piece } = get_workable(edit tx, id)
+  (first, second) = cuts.cut_up(edit tx, by, new_piece, cut)
 
   children = [first, second].filter_map(side => side)
   heir = pass_on(edit tx, remake, children, first_piece) else fail error.conflict(
@@ -198,16 +219,17 @@ fn cut_for_remake(by: Worker, edit tx: Tx, id: Id<Remakes>, cut: Cut) -> Created
     code: "too_small",
   )
 
+  moved = get(edit tx, id)
   other = children.first_where(child => child.id != heir.id)
   Created(Progress {
-    job: Flat(job(edit tx, Remake { ..remake, new_piece_id: heir.id })),
+    job: Flat(job(edit tx, moved)),
     leftover: if other is some(child) { pieces.inspect(edit tx, child) } else { none },
   })
 }
 
 // Moves a remake to the side of a cut that it can go on with, and returns that side.
 fn pass_on(edit tx: Tx, remake: Remake, sides: [Piece], first_piece: Piece) -> Piece? {
-  plan = plan_of(edit tx, remake) else {
+  plan = remake.plan() else {
     heir = try reserve_best(edit tx, sides, first_piece)
     tx.save(access.remakes(), remake, Remake { ..remake, new_piece_id: heir.id })
     return heir
@@ -227,10 +249,7 @@ fn pass_on(edit tx: Tx, remake: Remake, sides: [Piece], first_piece: Piece) -> P
 
 // Fits the new piece. The old one goes on the shelf, where its sound parts can be sawn off.
 fn finish_remake(_: Worker, edit tx: Tx, id: Id<Remakes>, _body: NoBody) -> Remake {
-  remake = get_open(edit tx, id)
-  first_piece = first_piece_of(edit tx, remake.panel_id)
-  new_piece = pieces.get(edit tx, remake.new_piece_id)
-  check_wood(edit tx, remake, new_piece, first_piece)
+  Work { remake, new_piece, first_piece } = get_workable(edit tx, id)
   if not sizing.is_cut_to_size(new_piece, first_piece) {
     fail error.conflict("The reserved piece hasn't been cut to size.", code: "not_cut_to_size")
   }
@@ -285,7 +304,7 @@ pub fn spoil(edit tx: Tx, defect_id: Id<Defects>, patch: Rect, condemned: [Piece
   for remake in tx.all<Remake>(
     "select * from {access.remakes()} where status = 'open' and new_piece_id = any({piece_ids})"
   ) {
-    if plan_of(edit tx, remake) is some(plan) and not plan.place.overlaps(patch) { continue }
+    if remake.plan() is some(plan) and not plan.place.overlaps(patch) { continue }
     _ = abandon(edit tx, remake, :spoiled, defect_id)
   }
 }
@@ -299,19 +318,15 @@ pub fn spoiled_by(edit tx: Tx, defect_id: Id<Defects>) -> List<Remake> {
 pub fn in_the_way(edit tx: Tx, sheet_id: Id<Sheets>, wood: Wood) -> List<Remake> {
   open = tx.all<Remake>("""
     with on_sheet as (select id from {access.pieces()} where sheet_id = {sheet_id})
-    select * from {access.remakes()}
-    where status = 'open' and (new_piece_id in (select id from on_sheet) or (
-      select old_piece_id from {access.remakes()} as oldest
-      where oldest.panel_id = remake.panel_id order by oldest.id limit 1
-    ) in (select id from on_sheet))
+    select * from {with_first_piece_id()} as remake
+    where status = 'open'
+      and (new_piece_id in (select id from on_sheet) or first_piece_id in (select id from on_sheet))
     order by id
     """)
 
   open.filter(remake => {
-    first_piece = first_piece_of(edit tx, remake.panel_id)
-    new_piece = pieces.get(edit tx, remake.new_piece_id)
-    place = plan_of(edit tx, remake)?.place
-    not suitability.allows_correction(new_piece, place, first_piece, sheet_id, wood)
+    Work { new_piece, first_piece, .. } = work_on(edit tx, remake)
+    not suitability.allows_correction(new_piece, remake.plan()?.place, first_piece, sheet_id, wood)
   })
 }
 

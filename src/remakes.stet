@@ -14,7 +14,7 @@ import ./api { NoBody, Optional, Paging }
 import ./cabinets { Panel }
 import ./cuts
 import ./geometry { Cut, Extent, Rect }
-import ./piece { Piece }
+import ./piece { Patches, Piece }
 import ./pieces { Inspected }
 import ./placement { Choice }
 import ./plan { Plan, PlanColumns }
@@ -87,7 +87,7 @@ fn with_first_piece_id() -> sql.Rows<WithFirstPieceId> {
     """
 }
 
-// A panel that has had no remake still has its first piece.
+// If the panel has had no remake, that's the piece that it has now.
 fn first_piece_of(edit tx: Tx, id: Id<Panels>) -> Piece {
   row.required(tx.one<Piece>("""
     select * from {pieces.rows()} as piece
@@ -97,7 +97,7 @@ fn first_piece_of(edit tx: Tx, id: Id<Panels>) -> Piece {
     """))
 }
 
-// A remake, with its new piece and the one that this has to match.
+// A remake, with its new piece and its panel's first piece, which the new one has to match.
 data Work { remake: Remake, new_piece: Piece, first_piece: Piece }
 
 fn work_on(edit tx: Tx, remake: Remake) -> Work {
@@ -155,37 +155,57 @@ fn need_of(edit tx: Tx, id: Id<Panels>) -> Need {
   Need { old_piece_id: fitted.id, first_piece }
 }
 
-fn no_offcut() -> error.Error {
-  error.conflict("No offcut on the shelf will do.", code: "no_offcut")
+data NewPlan is Json { kerf: Extent, open_sheet: Bool = false }
+
+// The wood that a remake is to hold, with a place only if it's planned. The two kinds of remake
+// differ in how this is chosen, by the next two functions. They're then reserved and saved alike.
+data Reservation { piece: Piece, place: Rect? = none }
+
+fn choose_from_shelf(
+  shelf: [Piece],
+  asked: NewPlan?,
+  first_piece: Piece,
+  patches: Patches,
+) -> Reservation? {
+  new = asked else return Reservation { piece: try replacement.pick(shelf, first_piece, patches) }
+  Choice { piece, place } = try placement.choose(shelf, first_piece, patches, new.open_sheet)
+  Reservation { piece, place }
+}
+
+fn choose_from_sides(
+  sides: [Piece],
+  plan: Plan?,
+  first_piece: Piece,
+  patches: Patches,
+) -> Reservation? {
+  old_place = plan?.place
+    else return Reservation { piece: try replacement.pick(sides, first_piece, patches) }
+  Choice { piece, place } = try placement.choose_side(sides, old_place, first_piece, patches)
+  Reservation { piece, place }
 }
 
 fn start_remake(_: Worker, edit tx: Tx, id: Id<Panels>, _body: NoBody) -> Created<Job> {
-  Need { old_piece_id, first_piece } = need_of(edit tx, id)
-  offcuts = shelved_like(edit tx, first_piece)
-  offcut = reserve_best(edit tx, offcuts, first_piece) else fail no_offcut()
-
-  remake = row.required(tx.execute_one<Remake>("""
-    insert into {access.remakes()} (panel_id, status, old_piece_id, new_piece_id)
-    values ({id}, 'open', {old_piece_id}, {offcut.id}) returning *
-    """))
-  Created(job(edit tx, remake))
+  start(edit tx, id, none)
 }
 
-data NewPlan is Json { kerf: Extent, open_sheet: Bool = false }
-
 fn start_planned_remake(_: Worker, edit tx: Tx, id: Id<Panels>, new: NewPlan) -> Created<Job> {
+  start(edit tx, id, new)
+}
+
+fn start(edit tx: Tx, id: Id<Panels>, asked: NewPlan?) -> Created<Job> {
   Need { old_piece_id, first_piece } = need_of(edit tx, id)
   shelf = shelved_like(edit tx, first_piece)
   patches = pieces.patches_for(edit tx, shelf)
-  Choice { piece, place } =
-    placement.choose(shelf, first_piece, patches, new.open_sheet) else fail no_offcut()
+  Reservation { piece, place } = choose_from_shelf(shelf, asked, first_piece, patches)
+    else fail error.conflict("No offcut on the shelf will do.", code: "no_offcut")
 
   pieces.set_status(edit tx, piece.id, :reserved)
+  sheet_id = place.map(_ => piece.sheet_id)  // That column says which sheet the place is on.
   remake = row.required(tx.execute_one<Remake>("""
     insert into {access.remakes()} (panel_id, status, old_piece_id, new_piece_id, kerf, open_sheet,
       sheet_id, x, y, length, width)
-    values ({id}, 'open', {old_piece_id}, {piece.id}, {new.kerf}, {new.open_sheet},
-      {piece.sheet_id}, {place.x}, {place.y}, {place.length}, {place.width})
+    values ({id}, 'open', {old_piece_id}, {piece.id}, {asked?.kerf}, {asked?.open_sheet else false},
+      {sheet_id}, {place?.x}, {place?.y}, {place?.length}, {place?.width})
     returning *
     """))
   Created(job(edit tx, remake))
@@ -200,12 +220,6 @@ fn shelved_like(edit tx: Tx, first_piece: Piece) -> List<Piece> {
     """)
 }
 
-fn reserve_best(edit tx: Tx, offcuts: [Piece], first_piece: Piece) -> Piece? {
-  best = try replacement.pick(offcuts, first_piece, pieces.patches_for(edit tx, offcuts))
-  pieces.set_status(edit tx, best.id, :reserved)
-  best
-}
-
 data Progress is Json { job: Flat<Job>, leftover: Inspected? }
 
 // The reservation passes to one side, and the other goes on the shelf.
@@ -213,38 +227,27 @@ fn cut_for_remake(by: Worker, edit tx: Tx, id: Id<Remakes>, cut: Cut) -> Created
   Work { remake, new_piece, first_piece } = get_workable(edit tx, id)
   (first, second) = cuts.cut_up(edit tx, by, new_piece, cut)
 
-  children = [first, second].filter_map(side => side)
-  heir = pass_on(edit tx, remake, children, first_piece) else fail error.conflict(
-    "Neither side would be large enough for the panel. To record this cut, send it as \"cut\" to POST /remakes/{id.value}/cancel.",
-    code: "too_small",
-  )
+  sides = [first, second].filter_map(side => side)
+  patches = pieces.patches_for(edit tx, sides)
+  Reservation { piece, place } = choose_from_sides(sides, remake.plan(), first_piece, patches)
+    else fail error.conflict(
+      "Neither side would be large enough for the panel. To record this cut, send it as \"cut\" to POST /remakes/{id.value}/cancel.",
+      code: "too_small",
+    )
 
-  moved = get(edit tx, id)
-  other = children.first_where(child => child.id != heir.id)
+  pieces.set_status(edit tx, piece.id, :reserved)
+
+  // The database checks each update by itself, so the piece and the place have to move in one.
+  moved = row.required(tx.execute_one<Remake>("""
+    update {access.remakes()} set new_piece_id = {piece.id}, x = {place?.x}, y = {place?.y}
+    where id = {id} returning *
+    """))
+
+  other = sides.first_where(side => side.id != piece.id)
   Created(Progress {
     job: Flat(job(edit tx, moved)),
     leftover: if other is some(child) { pieces.inspect(edit tx, child) } else { none },
   })
-}
-
-// Moves a remake to the side of a cut that it can go on with, and returns that side.
-fn pass_on(edit tx: Tx, remake: Remake, sides: [Piece], first_piece: Piece) -> Piece? {
-  plan = remake.plan() else {
-    heir = try reserve_best(edit tx, sides, first_piece)
-    tx.save(access.remakes(), remake, Remake { ..remake, new_piece_id: heir.id })
-    return heir
-  }
-
-  Choice { piece, place } =
-    try placement.choose_side(sides, plan.place, first_piece, pieces.patches_for(edit tx, sides))
-  pieces.set_status(edit tx, piece.id, :reserved)
-
-  // The database checks each update by itself, so the piece and the place have to move in one.
-  tx.must_change("""
-    update {access.remakes()} set new_piece_id = {piece.id}, x = {place.x}, y = {place.y}
-    where id = {remake.id}
-    """)
-  piece
 }
 
 // Fits the new piece. The old one goes on the shelf, where its sound parts can be sawn off.

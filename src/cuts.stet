@@ -15,7 +15,7 @@ pub fn add_routes(edit router: http.Router<Bearer>) {
 }
 
 pub data Children { first: Inspected?, second: Inspected? }
-Children is Json { writes_null = true }
+pub Children is Json { writes_null = true }
 
 fn record_cut(caller: Worker, edit tx: Tx, id: Id<Pieces>, cut: Cut) -> Created<Children> {
   Created(cut_shelved(edit tx, caller, id, cut))
@@ -25,12 +25,11 @@ pub fn cut_shelved(edit tx: Tx, by: Worker, id: Id<Pieces>, cut: Cut) -> Childre
   parent = pieces.get(edit tx, id)
   pieces.check_shelved(parent)
   (first, second) = cut_up(edit tx, by, parent, cut)
-
-  Children {
-    first: if first is some(child) { pieces.inspect(edit tx, child) } else { none },
-    second: if second is some(child) { pieces.inspect(edit tx, child) } else { none },
-  }
+  Children { first: inspect_side(edit tx, first), second: inspect_side(edit tx, second) }
 }
+
+// A trim leaves only one side.
+pub fn inspect_side(edit tx: Tx, side: Piece?) -> Inspected? { pieces.inspect(edit tx, try side) }
 
 // Saves a cut of a piece that the caller has the right to use, and shelves its two sides.
 pub fn cut_up(edit tx: Tx, by: Worker, parent: Piece, cut: Cut) -> (Piece?, Piece?) {

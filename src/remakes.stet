@@ -5,14 +5,14 @@ import format { Flat }
 import json { Json }
 import sql { Row }
 import server/db { Page, Tx }
-import server/http { Created }
+import server/http { Created, Reply }
 import server/row
 import server/row_ids { Id }
 import server/verbs { Verbs }
 import ./access { Bearer, Defects, Panels, Pieces, Remakes, Sheets, Worker }
 import ./api { NoBody, Optional, Paging }
 import ./cabinets { Panel }
-import ./cuts
+import ./cuts { Children }
 import ./geometry { Cut, Extent, Rect }
 import ./piece { Patches, Piece }
 import ./pieces { Inspected }
@@ -244,10 +244,7 @@ fn cut_for_remake(by: Worker, edit tx: Tx, id: Id<Remakes>, cut: Cut) -> Created
     """))
 
   other = sides.first_where(side => side.id != piece.id)
-  Created(Progress {
-    job: Flat(job(edit tx, moved)),
-    leftover: if other is some(child) { pieces.inspect(edit tx, child) } else { none },
-  })
+  Created(Progress { job: Flat(job(edit tx, moved)), leftover: cuts.inspect_side(edit tx, other) })
 }
 
 // Fits the new piece. The old one goes on the shelf, where its sound parts can be sawn off.
@@ -278,11 +275,17 @@ fn abandon(edit tx: Tx, remake: Remake, status: Status, spoiled_by: Id<Defects>?
 data Cancellation { cut: Cut? }
 Cancellation is Json { null_is_none = false }
 
-// The sides are left out if there was no cut. If there was, one that it didn't leave is null.
-data Canceled is Json {
-  remake: Flat<Remake>,
-  first: Inspected?? = none,
-  second: Inspected?? = none,
+// A cancel's reply is the remake, and also the cut's two sides if it came with one.
+type Canceled = whole(Remake) | sawn(Sawn)
+data Sawn is Json { remake: Flat<Remake>, sides: Flat<Children> }
+
+Canceled is Reply {
+  fn respond(take self) -> http.Response {
+    match take self {
+      :whole(remake) => Reply.respond(remake)
+      :sawn(sawn) => Reply.respond(sawn)
+    }
+  }
 }
 
 // If the piece has been sawn, its cut is recorded in this same transaction, so nobody sees it on
@@ -294,10 +297,10 @@ fn cancel_remake(
   body: Optional<Cancellation>,
 ) -> Canceled {
   open = get_open(edit tx, id)
-  remake = Flat(abandon(edit tx, open, :canceled))
-  cut = body.fields?.cut else return Canceled { remake }
-  sides = cuts.cut_shelved(edit tx, by, open.new_piece_id, cut)
-  Canceled { remake, first: some(sides.first), second: some(sides.second) }
+  remake = abandon(edit tx, open, :canceled)
+  cut = body.fields?.cut else return :whole(remake)
+  sides = cuts.cut_shelved(edit tx, by, remake.new_piece_id, cut)
+  :sawn(Sawn { remake: Flat(remake), sides: Flat(sides) })
 }
 
 // Ends the remakes that were counting on the wood in a defect's patch, which has condemned these

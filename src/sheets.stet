@@ -92,7 +92,8 @@ fn correct_sheet(_: Manager, edit tx: Tx, id: Id<Sheets>, correction: Correction
     fail label_taken()
   }
 
-  // Failing undoes the update.
+  // This waits for the update, which is what finds a taken label, because label_taken is to be
+  // reported first. Failing undoes the update.
   if in_the_way.first() is some(oldest) {
     fail error.conflict(
       "Cancel the open remakes that would then have the wrong wood or another cut_to: {in_the_way.size} in all, starting with remake {oldest.id.value}.",

@@ -1,4 +1,36 @@
 // The tables, and the rules that the database keeps whichever route or program writes to it.
+//
+// The steps below are a history, in which a later one may undo an earlier. These are the rules in
+// force today, besides the tables' own keys and checks. When you add or end one, change this list,
+// and mark the step that no longer holds as DROPPED or REPLACED.
+//
+// Sheets and cuts
+//   sheet_has_its_whole_piece         A sheet has a whole piece, of its own size.
+//   cut_adds_up                       The sides and the blade come to the dimension that was cut.
+//   child_is_a_side_of_its_cut        A piece lies where its parent's cut put it.
+//   every_side_is_saved               With the index one_piece_to_a_side, each is saved just once.
+// What's final
+//   cut_is_final, piece_never_moves, defect_never_moves, discarded_piece_stays_so
+//   cut_is_kept, piece_is_kept, defect_is_kept, panel_is_kept, remake_is_kept
+// A piece's status
+//   cut_up_piece_has_cut              It's cut up exactly when it has a cut.
+//   fitted_piece_has_panel            It's fitted exactly when it's a panel's piece.
+//   reserved_piece_has_remake         It's reserved exactly when an open remake has it.
+//   only_shelved_piece_is_reserved    It's reserved only from the shelf.
+//   reserved_wood_is_sound            No defect is in its place, or in it if there's no plan.
+//   only_sound_piece_is_fitted        With piece_begins_unfitted, no defect goes into a cabinet.
+// Remakes
+//   remake_is_called_for              The piece to replace is condemned, or the wrong wood.
+//   remake_is_of_its_panels_piece     While it's open, that piece is the one that the panel has.
+//   suits_its_panel                   If it's open or done, it matches the panel's first piece.
+//                                     The step suits_its_panels_first_piece has today's check.
+//   wood_suits_open_remakes           That's checked again when either sheet's wood changes.
+//   remake_begins_open, only_open_remake_changes, remake_stays_as_asked
+//                                     It ends once, and keeps its panel, old piece and options.
+//   done_remake_is_fitted             It's done only as the panel gets its new piece.
+//   panel_changes_by_its_last_remake  A panel gets another piece in no other way.
+// Accounts
+//   admin_has_no_stored_token         The admin's one token is ADMIN_TOKEN.
 import server/db
 import server/db_rules
 import server/idempotency_sql
@@ -178,6 +210,8 @@ pub Migrations is db.Schema {
         create index remake_by_defect on remake (spoiled_by)
         """,
     ),
+
+    // DROPPED below, for reserved_wood_is_sound.
     db_rules.always(
       "reserved_piece_is_sound",
       "piece",
@@ -190,8 +224,8 @@ pub Migrations is db.Schema {
         """,
     ),
 
-    // No wood appears or vanishes. Each child is a side of its cut, so if they lie in different
-    // places and there are as many as it has sides, then each side is saved exactly once.
+    // No wood appears or vanishes. Each child is a side of its cut, so if they have different
+    // corners and there are as many as it has sides, then each side is saved exactly once.
     db.step(
       "one_piece_to_a_side",
       "create unique index concurrently if not exists one_piece_to_a_side on piece (parent_id, x, y)",
@@ -217,17 +251,21 @@ pub Migrations is db.Schema {
     db_rules.on_delete("cut_is_kept", "cut", "false"),
     db_rules.on_delete("piece_is_kept", "piece", "false"),
 
-    // What's been recorded stays so, or a piece could come back into use, or cease to be condemned.
+    // A piece that's been thrown away doesn't come back into use.
     db_rules.on_update(
       "discarded_piece_stays_so",
       "piece",
       "old.status <> 'discarded' or new.status = 'discarded'",
     ),
+
+    // DROPPED below, for wood_suits_open_remakes.
     db_rules.on_update(
       "sheet_keeps_its_wood",
       "sheet",
       "(new.finish, new.thickness, new.grain) = (old.finish, old.thickness, old.grain)",
     ),
+
+    // A piece that's condemned stays so.
     db_rules.on_update(
       "defect_never_moves",
       "defect",
@@ -238,11 +276,8 @@ pub Migrations is db.Schema {
     ),
     db_rules.on_delete("defect_is_kept", "defect", "false"),
 
-    // A replacement is an offcut of the panel's wood, which covers it with their grains in line,
-    // and it's the panel's very size once it's fitted. A rule from db_rules that spanned two sheets
-    // would make all of the shop's cuts take turns. This one needn't, since a piece never moves,
-    // and wood_suits_open_remakes, below, runs it again when a sheet is corrected. It fails with
-    // their code, which is a 500 and not a 400.
+    // The view `blank` is still in use. The function is REPLACED by suits_its_panels_first_piece,
+    // and the trigger by any_remake_can_be_given_up.
     db.step(
       "suits_its_panel",
       """
@@ -270,8 +305,8 @@ pub Migrations is db.Schema {
         """,
     ),
 
-    // Nothing gets around that. A remake is measured against its panel's own piece, and finishing
-    // one is the only way to give the panel another.
+    // Nothing gets around suits_its_panel. A remake sets out to replace the piece that its panel
+    // has, and finishing one is the only way to give the panel another.
     db_rules.always(
       "remake_is_of_its_panels_piece",
       "remake",
@@ -293,6 +328,8 @@ pub Migrations is db.Schema {
           or new.new_piece_id = (select piece_id from panel where id = new.panel_id)
         """,
     ),
+
+    // DROPPED below, for panel_changes_by_its_last_remake.
     db_rules.on_update(
       "panel_changes_by_a_remake",
       "panel",
@@ -303,11 +340,14 @@ pub Migrations is db.Schema {
             and r.old_piece_id = old.piece_id and r.new_piece_id = new.piece_id)
         """,
     ),
+
+    // A panel that was deleted could be added again with another piece.
     db_rules.on_delete("panel_is_kept", "panel", "false"),
 
-    // Only a sound piece goes into a cabinet, and only a condemned one comes out. So a piece that's
-    // been a panel is never fitted again, though a sound part of it may be.
+    // A piece is only ever fitted by an update, which only_sound_piece_is_fitted checks.
     db_rules.on_insert("piece_begins_unfitted", "piece", "new.status <> 'fitted'"),
+
+    // DROPPED below, for only_sound_piece_is_fitted and remake_is_called_for.
     db_rules.on_update(
       "sound_in_and_condemned_out",
       "piece",
@@ -373,8 +413,7 @@ pub Migrations is db.Schema {
     ),
     db_rules.drop("reserved_piece_is_sound"),
 
-    // As before, except that the piece may be a whole sheet if that was asked for, and that a place
-    // has to lie within the piece and be the panel's size, with their grains in line.
+    // REPLACED by suits_its_panels_first_piece.
     db.step(
       "plan_suits_its_panel",
       """
@@ -404,6 +443,7 @@ pub Migrations is db.Schema {
     // A sheet's wood may be corrected, so long as each open remake that it bears on still suits its
     // panel. Writing those remakes, unchanged, has suits_its_panel check them at the commit. To see
     // one that's being started at the same moment, the writer has to be serializable, as we are.
+    // The trigger is still in force, but its function is REPLACED by suits_its_panels_first_piece.
     db.step(
       "wood_suits_open_remakes",
       """
@@ -424,12 +464,21 @@ pub Migrations is db.Schema {
     db_rules.drop("sheet_keeps_its_wood").ignorable(),
 
     // A panel's wood and size are those of its first piece, which its oldest remake set out to
-    // replace. So both of the checks above go by that, and not by the piece that's now fitted.
+    // replace. So that remake has to be quick to find, and is never deleted.
     db.step(
       "remake_by_panel",
       "create index concurrently if not exists remake_by_panel on remake (panel_id, id)",
     ),
     db_rules.on_delete("remake_is_kept", "remake", "false"),
+
+    // These are today's suits_its_panel and check_open_remakes. A replacement has the finish and
+    // thickness of the panel's first piece, covers it with their grains in line, and is its very
+    // size once it's fitted. It's a whole sheet only if that was asked for. A place lies within its
+    // piece, and has the first piece's size and grain.
+    //
+    // A rule from db_rules that spanned two sheets would make all of the shop's cuts take turns.
+    // This one needn't, since a piece never moves, and wood_suits_open_remakes runs it again when a
+    // sheet is corrected. It fails with db_rules' code, which is a 500 and not a 400.
     db.step(
       "suits_its_panels_first_piece",
       """
@@ -511,7 +560,8 @@ pub Migrations is db.Schema {
     ),
     db_rules.drop("sound_in_and_condemned_out"),
 
-    // Such a piece may be fitted again, so an earlier remake mustn't serve for a second swap.
+    // A sound piece that came out may be fitted again, so an earlier remake mustn't serve for a
+    // second swap.
     db_rules.on_update(
       "panel_changes_by_its_last_remake",
       "panel",
@@ -527,7 +577,8 @@ pub Migrations is db.Schema {
     ),
     db_rules.drop("panel_changes_by_a_remake"),
 
-    // A remake that's given up fits nothing, so it may end whatever its wood has become.
+    // A remake that's given up fits nothing, so it may end whatever its wood has become. This is
+    // today's trigger for suits_its_panel.
     db.step(
       "any_remake_can_be_given_up",
       """

@@ -322,9 +322,11 @@ pub fn spoiled_by(edit tx: Tx, defect_id: Id<Defects>) -> List<Remake> {
 // The open remakes that couldn't go on as they are if a sheet were corrected to this wood. It may
 // be the sheet of the panel's first piece or of the reserved piece.
 pub fn in_the_way(edit tx: Tx, sheet_id: Id<Sheets>, wood: Wood) -> List<Remake> {
+  // With `select *`, Postgres would plan to look up each first_piece_id twice.
   open = tx.all<Remake>("""
     with on_sheet as (select id from {access.pieces()} where sheet_id = {sheet_id})
-    select * from {with_first_piece_id()} as remake
+    select id, panel_id, status, old_piece_id, new_piece_id, spoiled_by, kerf, x, y, length, width
+    from {with_first_piece_id()} as remake
     where status = 'open'
       and (new_piece_id in (select id from on_sheet) or first_piece_id in (select id from on_sheet))
     order by id
